@@ -15,7 +15,7 @@ pub fn Stone.is_clean_table(self) -> Bool { @kind == :cafe_table and @cream == 0
 
 pub type Square = List<Stone> where it.size == spot_count
 
-pub fn total_cream(stones: [Stone]) -> Int { stones.sum(stone => stone.cream) }
+pub spec fn total_cream(stones: [Stone]) -> Int { stones.sum(stone => stone.cream) }
 pub fn table_count(stones: [Stone]) -> Int { stones.count(stone => stone.is_table()) }
 pub fn clean_count(stones: [Stone]) -> Int { stones.count(stone => stone.is_clean_table()) }
 

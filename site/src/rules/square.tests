@@ -8,5 +8,5 @@ test "a plan gives each stone its height and kind" {
 
   square[2].cream = 1
   expect clean_tables(square) == [4] and table_number(square, 4) == 2
-  expect (table_count(square), clean_count(square), total_cream(square)) == (2, 1, 1)
+  expect (table_count(square), clean_count(square)) == (2, 1)
 }

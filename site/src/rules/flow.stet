@@ -1,0 +1,118 @@
+// How cream settles. It moves one unit at a time, in waves, and always in the same order.
+import ./grid { Direction, Gap, Spot, are_neighbors, gap_between, neighbor, spot_count }
+import ./square { Square, Stone, total_cream }
+
+pub const board_height = 3
+
+// One unit of cream that moves to the next stone.
+pub data Flow { from: Spot, to: Spot } where are_neighbors(from, to)
+
+pub fn Flow.gap(self) -> Gap { gap_between(@from, @to) }
+
+// A board stands on the higher of its two stones.
+pub fn tops_board(from: Stone, to: Stone) -> Bool {
+  from.surface() > max(from.height, to.height) + board_height
+}
+
+// Cream is thick, so it needs a fall of two steps, and the last unit on a stone sticks there.
+pub fn can_flow(square: Square, boards: [Gap], from: Spot, to: Spot) -> Bool {
+  require are_neighbors(from, to)
+  claim if result {
+    square[to].is_open() and square[to].surface() < square[from].surface()
+  }
+
+  claim if result and boards.has(gap_between(from, to)) { square[from].cream > board_height }
+
+  square[from].cream >= 2
+    and square[to].is_open()
+    and square[from].surface() >= square[to].surface() + 2
+    and (tops_board(square[from], square[to]) or not boards.has(gap_between(from, to)))
+}
+
+pub spec fn is_resting(square: Square, boards: [Gap], from: Spot) -> Bool {
+  every to: Spot {
+    not (are_neighbors(from, to) and can_flow(square, boards, from, to))
+  }
+}
+
+// The stones are as they were, and none that had cream has come clean.
+pub spec fn keeps_stains(before: Square, after: Square) -> Bool {
+  every spot in 0..spot_count {
+    after[spot].kind == before[spot].kind
+      and after[spot].height == before[spot].height
+      and (before[spot].cream == 0 or after[spot].cream > 0)
+  }
+}
+
+// The lowest neighbor that a stone can spill to.
+fn outlet(square: Square, boards: [Gap], from: Spot) -> Spot? {
+  claim (result is none) == is_resting(square, boards, from)
+  claim if result is some(to) {
+    are_neighbors(from, to) and can_flow(square, boards, from, to)
+  }
+
+  claim if result is some(to) {
+    every other: Spot {
+      if are_neighbors(from, other) and can_flow(square, boards, from, other) {
+        square[to].surface() <= square[other].surface()
+      }
+    }
+  }
+
+  if square[from].cream < 2 { return none }
+  var lowest: Spot? = none
+  for direction in Direction.all {
+    to = neighbor(from, direction) else continue
+    if lowest is some(best) and square[best].surface() <= square[to].surface() { continue }
+    if can_flow(square, boards, from, to) { lowest = to }
+  }
+
+  lowest
+}
+
+// This falls whenever a unit runs downhill, which is why every spill comes to rest.
+spec fn energy(stone: Stone) -> Int {
+  claim result >= 0
+
+  (stone.height + stone.cream) * (stone.height + stone.cream)
+}
+
+// Gives each stone one turn, in reading order, to pass a unit to its lowest neighbor.
+pub fn wave(edit square: Square, boards: [Gap]) -> List<Flow> {
+  claim total_cream(square) == total_cream(old square)
+  claim keeps_stains(old square, square)
+  claim every i in 1..result.size { result[i - 1].from < result[i].from }
+  claim square.sum(energy) + result.size <= (old square).sum(energy)
+  claim if result.is_empty() {
+    every spot: Spot { is_resting(square, boards, spot) }
+  }
+
+  var flows = List<Flow>()
+  for from in 0..spot_count {
+    invariant total_cream(square) == total_cream(old square)
+
+    to = outlet(square, boards, from) else continue
+    square[from].cream -= 1
+    square[to].cream += 1
+    flows.push(Flow { from, to })
+  }
+
+  flows
+}
+
+// Runs waves until nothing moves, and returns them.
+pub fn settle(edit square: Square, boards: [Gap]) -> List<List<Flow>> {
+  claim terminates
+  claim total_cream(square) == total_cream(old square)
+  claim keeps_stains(old square, square)
+  claim every spot: Spot { is_resting(square, boards, spot) }
+
+  var waves = List<List<Flow>>()
+  loop {
+    decreases square.sum(energy)
+
+    flows = wave(edit square, boards)
+    if flows.is_empty() { return waves }
+    waves.push(flows)
+  }
+}
