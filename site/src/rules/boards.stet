@@ -1,0 +1,47 @@
+// The sweeper's boards. Lifting one is free, and standing one somewhere new takes a move, so the
+// sweeper can change their mind as often as they like until the scoop drops.
+import ./grid { Gap }
+
+pub const board_count = 5
+pub const moves_per_round = 2
+
+pub type Refusal = wrong_turn | no_room | no_board | cart_empty | out_of_moves
+
+pub type Boards { pub readonly standing: List<Gap>, pub readonly at_start: List<Gap> }
+  claim @standing.size <= board_count and @at_start.size <= board_count
+  claim newly_placed(@standing, @at_start) <= moves_per_round
+
+fn newly_placed(standing: [Gap], at_start: [Gap]) -> Int {
+  standing.count(gap => not at_start.has(gap))
+}
+
+pub fn Boards.new() -> Boards { Boards { standing: [], at_start: [] } }
+
+pub fn Boards.in_cart(self) -> Int { board_count - @standing.size }
+pub fn Boards.moves_left(self) -> Int { moves_per_round - newly_placed(@standing, @at_start) }
+
+// Where a board is carried from and to. At either end, none stands for the cart.
+pub data Move { from: Gap? = none, to: Gap? = none }
+
+pub fn Boards.make(edit self, move: Move) {
+  claim if fails { identical(self, old self) }
+  claim @at_start == old @at_start
+
+  var standing = copy @standing
+  if move.from is some(from) {
+    index = standing.find(from) else fail Refusal.no_board
+    _ = standing.remove(index)
+  }
+
+  if move.to is some(to) {
+    if standing.has(to) { fail Refusal.no_room }
+    standing.push(to)
+  }
+
+  if newly_placed(standing, @at_start) > moves_per_round { fail Refusal.out_of_moves }
+  if standing.size > board_count { fail Refusal.cart_empty }
+  @standing = standing
+}
+
+pub fn Boards.put_back(edit self) { @standing = copy @at_start }
+pub fn Boards.begin_round(edit self) { @at_start = copy @standing }

@@ -1,0 +1,116 @@
+// One afternoon. In each round the cone tilts, the sweeper moves boards, and a scoop drops.
+import ./boards { Boards, Move, Refusal }
+import ./grid { spot_count }
+import ./spill { Spill, pour }
+import ./square { Square, Units, clean_count, fits_board, table_count, total_cream }
+
+pub const round_count = 8
+
+// A tilt is the stone of the top row that the scoop will land on.
+pub const leftmost_tilt = 1
+pub const upright = 5
+pub const rightmost_tilt = 9
+pub type Tilt = Int where leftmost_tilt <= it <= rightmost_tilt
+
+pub type Side = cone | sweeper
+
+// The day gets hotter, so each scoop is larger than the last. Rounds count from 0.
+pub fn scoop_size(round: Int) -> Units {
+  require 0 <= round <= round_count
+
+  12 + 2 * round
+}
+
+pub type Game {
+  pub readonly square: Square,
+  pub readonly boards: Boards,
+  pub readonly tilt: Tilt = upright,
+  pub readonly round: Int = 0,
+  pub readonly drained: Units = 0,
+  next_side: Side = :cone,
+}
+  claim 0 <= @round <= round_count
+  // Every unit of cream is on the square or counted down a drain.
+  claim total_cream(@square) + @drained == dropped_before(@round)
+
+// The sum of the scoops before this round.
+pub fn dropped_before(round: Int) -> Int { round * (round + 11) }
+
+pub fn Game.new(take square: Square) -> Game {
+  require square.sum(stone => stone.cream) == 0
+
+  Game { square, boards: Boards() }
+}
+
+pub fn Game.on_square(self) -> Int {
+  claim result + @drained == dropped_before(@round)
+
+  @square.sum(stone => stone.cream)
+}
+
+pub fn Game.tables_needed(self) -> Int { (table_count(@square) + 1) / 2 }
+
+// A table never comes clean again, so the cone needn't wait for sunset to win.
+pub fn Game.winner(self) -> Side? {
+  spec has_half = 2 * clean_count(@square) >= table_count(@square)
+  claim (result == some(:sweeper)) == (has_half and @round == round_count)
+  claim (result == some(:cone)) == not has_half
+
+  if clean_count(@square) < @tables_needed() { return :cone }
+  if @round == round_count { :sweeper } else { none }
+}
+
+// This is none once the game is over.
+pub fn Game.turn(self) -> Side? {
+  if @winner() is none { @next_side } else { none }
+}
+
+// What the next scoop will do, if the cone and the boards stay as they are.
+pub fn Game.preview(self) -> Spill { pour(@square, @boards.standing, @tilt, scoop_size(@round)) }
+
+pub fn Game.aim(edit self, tilt: Tilt) {
+  claim @tilt == if old @turn() == some(:cone) { tilt } else { old @tilt }
+
+  if @turn() == :cone { @tilt = tilt }
+}
+
+pub fn Game.lock_tilt(edit self) { @next_side = :sweeper }
+
+pub fn Game.move_board(edit self, move: Move) {
+  claim if fails { identical(self, old self) } else { old @turn() == some(:sweeper) }
+
+  if @turn() != :sweeper { fail Refusal.wrong_turn }
+  if move.to is some(gap) and not fits_board(@square, gap) { fail Refusal.no_room }
+  @boards.make(move)
+}
+
+pub fn Game.put_boards_back(edit self) { @boards.put_back() }
+
+// Ends the sweeper's turn, and with it the round.
+pub fn Game.drop_scoop(edit self) {
+  spec promised = (old self).preview()
+  claim if old @turn() == some(:sweeper) {
+    @square == promised.after
+      and @drained == old @drained + promised.drained
+      and @round == old @round + 1
+  } else {
+    identical(self, old self)
+  }
+
+  // No table is spoiled without warning, and none comes clean again.
+  claim every spot in 0..spot_count {
+    if @square[spot].is_clean_table() {
+      (old @square)[spot].is_clean_table()
+    } else {
+      not ((old @square)[spot].is_clean_table() and promised.after[spot].is_clean_table())
+    }
+  }
+
+  if @turn() != :sweeper { return }
+  outcome = @preview()
+  @square = outcome.after
+  @drained += outcome.drained
+  @round += 1
+  @next_side = :cone
+  @boards.begin_round()
+}
