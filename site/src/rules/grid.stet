@@ -50,3 +50,17 @@ pub fn gap_between(a: Spot, b: Spot) -> Gap {
 pub fn Gap.is_level(self) -> Bool { @second - @first == columns }
 
 pub fn Gap.name(self) -> Text { "{spot_name(@first)}–{spot_name(@second)}" }
+
+pub fn all_gaps() -> List<Gap> {
+  claim every gap: Gap { result.has(gap) }
+
+  var gaps = List<Gap>()
+  for first in 0..spot_count {
+    invariant every gap: Gap { gap.first >= first or gaps.has(gap) }
+
+    if neighbor(first, :right) is some(second) { gaps.push(Gap { first, second }) }
+    if neighbor(first, :down) is some(second) { gaps.push(Gap { first, second }) }
+  }
+
+  gaps
+}

@@ -1,0 +1,77 @@
+// A complete line of boards. Only this file can make one, and it proves that each one is complete,
+// so the search that proposes them doesn't have to be trusted.
+import ./game { leftmost_tilt, rightmost_tilt }
+import ./grid { Gap, Spot, are_neighbors, gap_between, spot_count }
+import ./square { Square, clean_tables, fits_board }
+
+pub type Line { pub readonly gaps: List<Gap>, pub readonly tables: List<Spot>, shelter: Shelter }
+
+// For each stone, whether it's on the tables' side of a line.
+pub type Shelter = List<Bool> where it.size == spot_count
+
+pub fn Line.shelters(self, spot: Spot) -> Bool { @shelter[spot] }
+
+pub fn Line.missing(self, boards: [Gap]) -> List<Gap> { @gaps.filter(gap => not boards.has(gap)) }
+
+// A line has to hold off the cream that's there, and any scoop that's still to come.
+pub fn is_threat(square: Square, spot: Spot) -> Bool {
+  claim if square[spot].cream > 0 { result }
+
+  square[spot].cream > 0 or leftmost_tilt <= spot <= rightmost_tilt
+}
+
+// A walk from stone to stone that crosses no planter and none of these gaps.
+spec fn is_free_walk(square: Square, gaps: [Gap], walk: [Spot]) -> Bool {
+  every i in 1..walk.size {
+    are_neighbors(walk[i - 1], walk[i])
+      and square[walk[i - 1]].kind != :planter
+      and square[walk[i]].kind != :planter
+      and not gaps.has(gap_between(walk[i - 1], walk[i]))
+  }
+}
+
+spec fn gets_round(square: Square, line: Line, walk: [Spot]) -> Bool {
+  walk.size > 0
+    and is_threat(square, walk[0])
+    and is_free_walk(square, line.gaps, walk)
+    and line.tables.has(walk[walk.size - 1])
+}
+
+// The line along the edge of a shelter, or none if there's a threat inside it.
+pub fn line_around(square: Square, shelter: Shelter) -> Line? {
+  claim (result is none) == any spot in 0..spot_count { shelter[spot] and is_threat(square, spot) }
+  claim if result is some(line) {
+    every walk: List<Spot> { not gets_round(square, line, walk) }
+  }
+
+  for spot in 0..spot_count {
+    if shelter[spot] and is_threat(square, spot) { return none }
+  }
+
+  tables = clean_tables(square).filter(spot => shelter[spot])
+  found = Line { gaps: edge_of(square, shelter), tables, shelter }
+  prove every walk: List<Spot> { not gets_round(square, found, walk) } by {
+    stays_outside(square, shelter, found.gaps, walk)
+  }
+
+  found
+}
+
+fn is_on_edge(square: Square, shelter: Shelter, gap: Gap) -> Bool {
+  shelter[gap.first] != shelter[gap.second] and fits_board(square, gap)
+}
+
+fn edge_of(square: Square, shelter: Shelter) -> List<Gap> {
+  claim every gap: Gap { result.has(gap) == is_on_edge(square, shelter, gap) }
+
+  grid.all_gaps().filter(gap => is_on_edge(square, shelter, gap))
+}
+
+proof fn stays_outside(square: Square, shelter: Shelter, gaps: [Gap], walk: [Spot]) {
+  require every gap: Gap { gaps.has(gap) == is_on_edge(square, shelter, gap) }
+  claim if walk.size > 0 and is_free_walk(square, gaps, walk) {
+    shelter[walk[walk.size - 1]] == shelter[walk[0]]
+  }
+
+  if walk.size > 1 { stays_outside(square, shelter, gaps, walk[..walk.size - 1]) }
+}
