@@ -1,0 +1,55 @@
+// The lines that the page suggests: for the sweeper to wall off, and for the cone to overwhelm.
+import ./game { Game, Tilt, leftmost_tilt, rightmost_tilt, round_count, scoop_size }
+import ./line { Line }
+import ./narrows { survey }
+import ./spill { pour }
+import ./square { Square }
+
+const most_shown = 3
+
+// Keeping to this tilt first sends cream over a line in this round.
+pub data Siege { tilt: Tilt, round: Int }
+
+pub data Suggestion { line: Line, siege: Siege? }
+
+// Lines that this scoop would cross to a table come first, and then those with most tables a board.
+pub fn suggestions(game: Game) -> List<Suggestion> {
+  lines = survey(game.square, game.boards.standing)
+  var best = lines.filter(line => not lines.any(other => outdoes(other, line)))
+
+  // This goes by the boards as the round began, so that the list holds still while a line is built.
+  after = pour(game.square, game.boards.at_start, game.tilt, scoop_size(game.round)).after
+  best.sort_by(line => {
+    is_urgent = game.turn() == :sweeper and line.tables.any(spot => after[spot].cream > 0)
+    (not is_urgent, 1000 * line.gaps.size / line.tables.size, line.gaps.size)
+  })
+
+  best.truncate(most_shown)
+  best.map(line => Suggestion { line, siege: quickest_siege(game, line) })
+}
+
+fn outdoes(line: Line, other: Line) -> Bool {
+  line.gaps.size <= other.gaps.size
+    and line.tables.size > other.tables.size
+    and other.tables.all(spot => line.tables.has(spot))
+}
+
+// This takes the whole line to be standing, and no other board.
+fn quickest_siege(game: Game, line: Line) -> Siege? {
+  var quickest: Siege? = none
+  for tilt in leftmost_tilt..=rightmost_tilt {
+    var square: Square = copy game.square
+    for round in game.round..(quickest?.round else round_count) {
+      is_locked = round == game.round and game.turn() == :sweeper
+      outcome = pour(square, line.gaps, if is_locked { game.tilt } else { tilt }, scoop_size(round))
+      if line.gaps.any(gap => outcome.crosses(gap)) {
+        quickest = Siege { tilt: if is_locked { game.tilt } else { tilt }, round }
+        break
+      }
+
+      square = outcome.after
+    }
+  }
+
+  quickest
+}
