@@ -1,0 +1,31 @@
+// Where things are in the picture. The square is seen from above and in front, so a stone is drawn
+// further down for each step that it's lower.
+import ../rules/game { upright }
+import ../rules/grid { Spot, column_of, row_of }
+import ../rules/square { Square }
+
+pub const picture_width = 960.0
+pub const picture_height = 830.0
+pub const stone_width = 80.0
+pub const stone_depth = 54.0
+pub const step_rise = 8.0
+pub const square_left = 40.0
+pub const square_top = 334.0
+
+pub data Point { x: F64, y: F64 }
+
+pub fn between(from: F64, to: F64, part: F64) -> F64 { from + (to - from) * part }
+
+pub fn Point.toward(self, other: Point, part: F64) -> Point {
+  Point { x: between(@x, other.x, part), y: between(@y, other.y, part) }
+}
+
+pub fn Point.distance(self, other: Point) -> F64 { (@x - other.x).hypot(@y - other.y) }
+
+pub fn center_of(square: Square, spot: Spot) -> Point {
+  steps_down = F64(square[upright].height - square[spot].height)
+  Point {
+    x: square_left + (F64(column_of(spot)) + 0.5) * stone_width,
+    y: square_top + (F64(row_of(spot)) + 0.5) * stone_depth + steps_down * step_rise,
+  }
+}
