@@ -10,7 +10,7 @@
   --mint: #0b7568;
 }
 
-body { background: #fff5e8; color: var(--ink) }
+html { background: #fff5e8 }
 
 /* The picture is as large as the window's height allows, with the controls beside it. */
 main {
@@ -20,11 +20,15 @@ main {
   gap: 0.6rem 1.5rem;
   justify-content: center;
   padding: 1rem;
+  background: none;
+  color: var(--ink);
 }
 
 main > header { grid-column: 2 }
 
 h1 { margin: 0; color: var(--berry); font-size: 1.7rem; font-style: italic }
+
+aside { display: flex; flex-direction: column; gap: 0.8rem }
 
 canvas {
   grid-area: 1 / 1 / 3;

@@ -1,9 +1,17 @@
-import test_tabs { css, open_tab, wait }
+import test_tabs
+import ./helpers { click_at, color, ledger, let_it_drop, open_page }
 
-test "the square is drawn, with a white cloth on the table at C4" with test_tabs {
-  tab = open_tab("/")
-  wait(100ms)
-  scale = tab.bounding_box(css("canvas")).width / 960.0
-  cloth = tab.color_at(css("canvas"), 226.0 * scale, 530.0 * scale)
-  expect (cloth.r, cloth.g, cloth.b) == (255, 255, 255)
+with test_tabs
+
+test "the square is drawn, with a white cloth on the table at C4" {
+  expect color(open_page(), 226, 530) == "ffffff"
+}
+
+test "a scoop lands where the cone was tilted, and is counted" {
+  tab = open_page()
+  click_at(tab, 160, 200)
+  tab.click("Lock the tilt")
+  let_it_drop(tab)
+  expect color(tab, 180, 370) == "ff9dbb" and color(tab, 820, 370) != "ff9dbb"
+  expect ledger(tab) == ["12", "12", "0"]
 }

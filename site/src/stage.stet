@@ -3,20 +3,34 @@ import browser
 import ./picture/layout { picture_height, picture_width }
 import ./picture/pen { Pen }
 import ./picture/scene { draw_scene }
-import ./rules/game { Game }
-import ./rules/plazas { Plaza }
+import ./hand
+import ./picture/motion { Motion, Scene }
+import ./play
+
+live scene = Scene { game: play.game, square: play.shown, tints: play.tints, drop: play.drop }
 
 pub view Stage() {
-  <canvas id="square" role="img" aria-label="The square" on.mount={await paint(element)}></canvas>
+  <canvas
+    id="square"
+    role="img"
+    aria-label="The square"
+    on.pointerdown={hand.press(event)}
+    on.mount={await paint(element)}
+  ></canvas>
 }
 
 fn paint(canvas: HTMLCanvasElement) {
   context = canvas.get_context("2d") else return
   pen = Pen { context }
+  var motion = Motion {}
+  var last_frame = await Window.next_frame()
   loop {
-    _ = await Window.next_frame()
+    now = await Window.next_frame()
+    is_still = Window.matches_media("(prefers-reduced-motion: reduce)")
+    motion.advance(@scene, (now - last_frame) / 1000.0, is_still)
+    last_frame = now
     fit(canvas, pen)
-    draw_scene(pen, Game(Plaza.piazza.square()))
+    draw_scene(pen, @scene, motion)
   }
 }
 

@@ -1,6 +1,6 @@
 // Where things are in the picture. The square is seen from above and in front, so a stone is drawn
 // further down for each step that it's lower.
-import ../rules/game { upright }
+import ../rules/game { Tilt, leftmost_tilt, rightmost_tilt, upright }
 import ../rules/grid { Spot, column_of, row_of }
 import ../rules/square { Square }
 
@@ -28,4 +28,8 @@ pub fn center_of(square: Square, spot: Spot) -> Point {
     x: square_left + (F64(column_of(spot)) + 0.5) * stone_width,
     y: square_top + (F64(row_of(spot)) + 0.5) * stone_depth + steps_down * step_rise,
   }
+}
+
+pub fn tilt_near(point: Point) -> Tilt {
+  ((point.x - square_left) / stone_width).floor().to_int_clamped(leftmost_tilt, rightmost_tilt)
 }

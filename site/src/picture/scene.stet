@@ -1,5 +1,7 @@
 // Puts the picture together, from the back to the front.
-import ../rules/game { Game }
+import ./cone { draw_aim, draw_cone, draw_falling_scoop }
+import ./cream { draw_cream }
+import ./motion { Motion, Scene }
 import ../rules/grid { Spot, spot_count }
 import ../rules/square { Square, table_number }
 import ./furniture { draw_planter, draw_table }
@@ -8,10 +10,18 @@ import ./paving { draw_paving }
 import ./pen { Pen }
 import ./town { draw_town }
 
-pub fn draw_scene(pen: Pen, game: Game) {
-  draw_town(pen, 0, 0)
-  draw_paving(pen, game.square)
-  for spot in 0..spot_count { draw_furniture(pen, game.square, spot) }
+pub fn draw_scene(pen: Pen, scene: Scene, motion: Motion) {
+  game = scene.game
+  draw_town(pen, motion.day, motion.seconds)
+  draw_paving(pen, scene.square)
+  draw_cone(pen, motion.lean, game.round, motion.regrown, motion.seconds)
+  draw_cream(pen, scene.square, game.boards.standing, motion.depths, scene.tints)
+  for spot in 0..spot_count { draw_furniture(pen, scene.square, spot) }
+  landing = center_of(scene.square, game.tilt)
+  if scene.drop == :waiting { draw_aim(pen, motion.lean, landing, motion.seconds) }
+  if scene.drop == :falling {
+    draw_falling_scoop(pen, motion.lean, landing, game.round, motion.fallen)
+  }
 }
 
 fn draw_furniture(pen: Pen, square: Square, spot: Spot) {

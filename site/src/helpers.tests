@@ -1,0 +1,34 @@
+// Steps that the page tests share. Points are in the picture's own units, 960 across.
+import test_tabs { BrowserTab, css, open_tab, wait }
+
+pub fn open_page() -> BrowserTab {
+  tab = open_tab("/")
+  tab.set_frame_rate(2)
+  tab
+}
+
+fn scale(tab: BrowserTab) -> F64 { tab.bounding_box(css("canvas")).width / 960.0 }
+
+pub fn point(tab: BrowserTab, x: F64, y: F64) {
+  tab.point_at(css("canvas"), x * scale(tab), y * scale(tab))
+}
+
+pub fn click_at(tab: BrowserTab, x: F64, y: F64) {
+  point(tab, x, y)
+  tab.pointer_down()
+  tab.pointer_up()
+}
+
+// The color there once the picture has caught up, as in "ff9dbb".
+pub fn color(tab: BrowserTab, x: F64, y: F64) -> Text {
+  wait(1s)
+  found = tab.color_at(css("canvas"), x * scale(tab), y * scale(tab))
+  "{found.r.hex(2)}{found.g.hex(2)}{found.b.hex(2)}"
+}
+
+pub fn let_it_drop(tab: BrowserTab) {
+  tab.click("Let it drop")
+  wait(5s)
+}
+
+pub fn ledger(tab: BrowserTab) -> List<Text> { tab.texts(css(".ledger dd")) }

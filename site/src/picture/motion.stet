@@ -1,0 +1,43 @@
+// What the picture is to show, and the amounts that glide toward it from frame to frame.
+import ../rules/game { Game, round_count, upright }
+import ../rules/grid { spot_count }
+import ../rules/square { Square }
+import ./color { Color }
+import ./layout { between }
+
+pub const fall_time = 600ms
+
+// How far the scoop has got.
+pub type Drop = waiting | falling | spreading | draining
+
+pub data Scene {
+  game: Game,
+  // While a scoop drops, this runs ahead of the game's own square.
+  square: Square,
+  tints: List<Color>,
+  drop: Drop,
+}
+
+pub data Motion {
+  seconds: F64 = 0,
+  day: F64 = 0,
+  lean: F64 = 0,
+  fallen: F64 = 0,
+  regrown: F64 = 1,
+  depths: List<F64> = List.filled(spot_count, 0.0),
+}
+
+// With `is_still`, for people who ask for less motion, everything jumps to its place.
+pub fn Motion.advance(edit self, scene: Scene, seconds: F64, is_still: Bool) {
+  quick = if is_still { 1.0 } else { 1.0 - (-12.0 * seconds).exp() }
+  slow = if is_still { 1.0 } else { 1.0 - (-5.0 * seconds).exp() }
+  if not is_still { @seconds += seconds }
+  @day = between(@day, F64(scene.game.round) / F64(round_count), slow)
+  @lean = between(@lean, F64(scene.game.tilt - upright), quick)
+  @regrown = if scene.drop == :waiting { between(@regrown, 1, slow) } else { 0.0 }
+  fall = if is_still { 1.0 } else { 1000.0 * seconds / F64(fall_time.ms()) }
+  @fallen = if scene.drop == :falling { min(@fallen + fall, 1.0) } else { 0.0 }
+  for spot, stone in scene.square {
+    @depths[spot] = between(@depths[spot], F64(stone.cream), quick)
+  }
+}
