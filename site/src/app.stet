@@ -1,10 +1,10 @@
-import ./panel { Ledger, Turn }
+import ./panel { Day, Ledger, Tables, Turn }
 import ./stage { Stage }
 
 view Page() {
   <main class="light">
     <header><h1>"The Great Cone Melts"</h1></header>
     <Stage/>
-    <aside><Turn/><Ledger/></aside>
+    <aside><Turn/><Day/><Tables/><Ledger/></aside>
   </main>
 }

@@ -1,12 +1,83 @@
 // The controls and figures beside the picture.
 import ./play
-import ./rules/game { dropped_before }
+import ./picture/cone { flavor_of }
+import ./rules/game { dropped_before, round_count, scoop_size }
+import ./rules/grid { spot_name }
+import ./rules/square { clean_count, table_number }
+import ./wording { doomed_tables, forecast, hour }
 
 pub view Turn() {
   <section class="turn">
+    <Forecast/>
     <button class="primary" aria-disabled={play.side_to_play is none} on.click={play.end_turn()}>
       if play.game.turn() == :cone { "Lock the tilt" } else { "Let it drop" }
     </button>
+  </section>
+}
+
+view Forecast() {
+  outcome = play.preview else return
+  round = play.game.round
+
+  <p
+    class="forecast"
+    class.spoils={not doomed_tables(play.game.square, outcome).is_empty()}
+    role="status"
+  >
+    <b>"{scoop_size(round)} units of {flavor_of(round).name} on {spot_name(play.game.tilt)}"</b>
+    <span>{forecast(play.game, outcome)}</span>
+  </p>
+}
+
+pub view Day() {
+  round = play.game.round
+
+  <section class="day">
+    <h2>
+      if round == round_count {
+        "Sunset"
+      } else {
+        "It’s {hour(round)} "
+        <small>"{(round_count - round).with_noun("scoop", "scoops")} until sunset"</small>
+      }
+    </h2>
+    <ol aria-label="Units in each scoop">
+      for scoop in 0..round_count {
+        <li
+          class.past={scoop < round}
+          aria-current={scoop == round}
+          style.background-color={flavor_of(scoop).css}
+        >
+          "{scoop_size(scoop)}"
+        </li>
+      }
+    </ol>
+  </section>
+}
+
+pub view Tables() {
+  square = play.game.square
+
+  <section class="tables">
+    <h2>
+      "{clean_count(square).with_noun("table", "tables")} clean "
+      <small>"the sweeper needs {play.game.tables_needed()}"</small>
+    </h2>
+    <ol>
+      for spot, stone in square key spot {
+        if not stone.is_table() { continue }
+        is_doomed = play.preview is some(outcome) and outcome.after[spot].cream > 0
+        state: Literal = if stone.cream > 0 {
+          "spoiled"
+        } else if is_doomed {
+          "threatened"
+        } else {
+          "clean"
+        }
+        number = table_number(square, spot)
+        <li class={state} aria-label="Table {number} at {spot_name(spot)}, {state}">"{number}"</li>
+      }
+    </ol>
   </section>
 }
 

@@ -15,6 +15,8 @@ pub var drop = Drop.waiting
 pub var shown: Square = Plaza.piazza.square()
 pub var tints = List.filled(spot_count, Color(0xffffff))
 
+pub live preview = if @game.winner() is none { some(@game.preview()) } else { none }
+
 // The side that the person at the page can play right now.
 pub live side_to_play = if @drop == :waiting { @game.turn() } else { none }
 
@@ -39,7 +41,7 @@ action drop_scoop() {
   await sleep(fall_time)
   @drop = :spreading
   @shown[@game.tilt].cream += scoop_size(@game.round)
-  @tints[@game.tilt] = Color(flavor_of(@game.round).hex)
+  @tints[@game.tilt] = flavor_of(@game.round).color()
   for flows in outcome.waves {
     await sleep(min(90ms, 1600ms / outcome.waves.size))
     for flow in flows { show_flow(flow) }

@@ -7,7 +7,13 @@ import ./hand
 import ./picture/motion { Motion, Scene }
 import ./play
 
-live scene = Scene { game: play.game, square: play.shown, tints: play.tints, drop: play.drop }
+live scene = Scene {
+  game: play.game,
+  square: play.shown,
+  tints: play.tints,
+  drop: play.drop,
+  preview: if play.drop == :waiting { play.preview } else { none },
+}
 
 pub view Stage() {
   <canvas

@@ -4,16 +4,18 @@ import ./color { Color }
 import ./layout { Point, picture_width }
 import ./pen { Pen, scatter }
 
-pub table Flavor | hex: Int {
-  strawberry     | 0xff9dbb
-  vanilla        | 0xfff0c2
-  pistachio      | 0xbfe6a0
-  mango          | 0xffcb70
-  blueberry      | 0xc9adf5
-  mint           | 0xa5ecd8
-  peach          | 0xffb899
-  cherry         | 0xff86a5
+pub table Flavor | css: Literal {
+  strawberry     | "#ff9dbb"
+  vanilla        | "#fff0c2"
+  pistachio      | "#bfe6a0"
+  mango          | "#ffcb70"
+  blueberry      | "#c9adf5"
+  mint           | "#a5ecd8"
+  peach          | "#ffb899"
+  cherry         | "#ff86a5"
 }
+
+pub fn Flavor.color(self) -> Color { Color(@css[1..].parse_digits(16) else panic("not a color")) }
 
 pub fn flavor_of(round: Int) -> Flavor { Flavor.all[round % Flavor.all.size] }
 
@@ -65,7 +67,7 @@ fn draw_plinth(pen: Pen) {
 }
 
 fn draw_scoop(pen: Pen, round: Int, radius: F64, seconds: F64) {
-  color = Color(flavor_of(round).hex)
+  color = flavor_of(round).color()
   pen.context.scale(radius / scoop_radius, radius / scoop_radius)
   pen.disc(color.shaded(0.14).css(), 0, 0, scoop_radius)
   pen.disc(color.css(), -3, -3, scoop_radius - 4.0)

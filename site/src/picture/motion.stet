@@ -1,6 +1,7 @@
 // What the picture is to show, and the amounts that glide toward it from frame to frame.
 import ../rules/game { Game, round_count, upright }
 import ../rules/grid { spot_count }
+import ../rules/spill { Spill }
 import ../rules/square { Square }
 import ./color { Color }
 import ./layout { between }
@@ -16,6 +17,7 @@ pub data Scene {
   square: Square,
   tints: List<Color>,
   drop: Drop,
+  preview: Spill?,
 }
 
 pub data Motion {

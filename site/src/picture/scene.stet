@@ -1,5 +1,6 @@
 // Puts the picture together, from the back to the front.
-import ./cone { draw_aim, draw_cone, draw_falling_scoop }
+import ./cone { draw_aim, draw_cone, draw_falling_scoop, flavor_of }
+import ./preview { draw_depths, draw_ghost }
 import ./cream { draw_cream }
 import ./motion { Motion, Scene }
 import ../rules/grid { Spot, spot_count }
@@ -16,9 +17,14 @@ pub fn draw_scene(pen: Pen, scene: Scene, motion: Motion) {
   draw_paving(pen, scene.square)
   draw_cone(pen, motion.lean, game.round, motion.regrown, motion.seconds)
   draw_cream(pen, scene.square, game.boards.standing, motion.depths, scene.tints)
+  if scene.preview is some(outcome) {
+    draw_ghost(pen, scene.square, outcome, flavor_of(game.round).color(), motion.seconds)
+  }
+
   for spot in 0..spot_count { draw_furniture(pen, scene.square, spot) }
+  draw_depths(pen, scene.square, scene.preview?.after else scene.square)
   landing = center_of(scene.square, game.tilt)
-  if scene.drop == :waiting { draw_aim(pen, motion.lean, landing, motion.seconds) }
+  if scene.preview is not none { draw_aim(pen, motion.lean, landing, motion.seconds) }
   if scene.drop == :falling {
     draw_falling_scoop(pen, motion.lean, landing, game.round, motion.fallen)
   }

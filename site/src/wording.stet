@@ -1,0 +1,38 @@
+// The sentences that the page builds from a game.
+import ./rules/game { Game }
+import ./rules/grid { Spot }
+import ./rules/spill { Spill }
+import ./rules/square { Square, clean_tables, table_number }
+
+// The first scoop drops at noon, and there's one an hour.
+pub fn hour(round: Int) -> Text {
+  if round == 0 { "noon" } else { "{round} pm" }
+}
+
+fn listed(items: [Text]) -> Text {
+  last = items.last() else return ""
+  if items.size == 1 { last } else { "{items[..items.size - 1].join(", ")} and {last}" }
+}
+
+pub fn tables_named(square: Square, spots: [Spot]) -> Text {
+  numbers = listed(spots.map(spot => "{table_number(square, spot)}"))
+  if spots.size == 1 { "table {numbers}" } else { "tables {numbers}" }
+}
+
+pub fn doomed_tables(square: Square, outcome: Spill) -> List<Spot> {
+  clean_tables(square).filter(spot => outcome.after[spot].cream > 0)
+}
+
+pub fn forecast(game: Game, outcome: Spill) -> Text {
+  doomed = doomed_tables(game.square, outcome)
+  topped = game.boards.standing.count(board => outcome.crosses(board))
+  var parts = List<Text>()
+  if topped > 0 { parts.push("tops {topped.with_noun("board", "boards")}") }
+  parts.push(
+    "spoils {if doomed.is_empty() { "no table" } else { tables_named(game.square, doomed) }}"
+  )
+  drains = if outcome.drained > 0 { " The drains take {outcome.drained}." } else { "" }
+  "This scoop {listed(parts)}.{drains}"
+}
+
+expect listed(["1"]) == "1" and listed(["1", "2", "5"]) == "1, 2 and 5"
