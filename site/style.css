@@ -33,6 +33,8 @@ aside { display: flex; flex-direction: column; gap: 0.8rem }
 canvas {
   grid-area: 1 / 1 / 3;
   width: 100%;
+  cursor: pointer;
+  touch-action: none;
   aspect-ratio: 960 / 830;
   border-radius: 18px;
   box-shadow: 0 8px 28px #4a234433;

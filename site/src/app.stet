@@ -1,3 +1,4 @@
+import widgets/toasts
 import ./panel { Day, Ledger, Tables, Turn }
 import ./stage { Stage }
 
@@ -6,5 +7,6 @@ view Page() {
     <header><h1>"The Great Cone Melts"</h1></header>
     <Stage/>
     <aside><Turn/><Day/><Tables/><Ledger/></aside>
+    <toasts.ToastList/>
   </main>
 }

@@ -32,3 +32,5 @@ pub fn let_it_drop(tab: BrowserTab) {
 }
 
 pub fn ledger(tab: BrowserTab) -> List<Text> { tab.texts(css(".ledger dd")) }
+pub fn cart(tab: BrowserTab) -> Text { tab.texts(css(".cart span")).join("") }
+pub fn forecast(tab: BrowserTab) -> Text { tab.texts(css(".forecast span")).join("") }

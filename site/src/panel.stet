@@ -9,10 +9,25 @@ import ./wording { doomed_tables, forecast, hour }
 pub view Turn() {
   <section class="turn">
     <Forecast/>
+    <div class="controls">
+      if play.side_to_play == :sweeper { <Cart/> }
+    </div>
     <button class="primary" aria-disabled={play.side_to_play is none} on.click={play.end_turn()}>
       if play.game.turn() == :cone { "Lock the tilt" } else { "Let it drop" }
     </button>
   </section>
+}
+
+view Cart() {
+  boards = play.game.boards
+  moves = boards.moves_left().with_noun("move", "moves")
+
+  <p class="cart">
+    <span>"{moves} left · {boards.in_cart().with_noun("board", "boards")} in the cart"</span>
+    <button class="small" disabled={boards.standing == boards.at_start} on.click={play.take_back()}>
+      "Take back"
+    </button>
+  </p>
 }
 
 view Forecast() {

@@ -1,7 +1,10 @@
 // The game in progress, and the steps of a round as they play out on the page.
+import widgets/toasts
 import ./picture/color { Color }
 import ./picture/cone { flavor_of }
 import ./picture/motion { Drop, fall_time }
+import ./wording
+import ./rules/boards { Move }
 import ./rules/flow { Flow }
 import ./rules/game { Game, Tilt, scoop_size }
 import ./rules/grid { spot_count }
@@ -22,6 +25,15 @@ pub live side_to_play = if @drop == :waiting { @game.turn() } else { none }
 
 pub fn aim(tilt: Tilt) {
   if @side_to_play == :cone and tilt != @game.tilt { @game.aim(tilt) }
+}
+
+pub fn move_board(move: Move) {
+  if @side_to_play != :sweeper { return }
+  @game.move_board(move) catch refusal { toasts.show(wording.excuse(refusal), duration: 3s) }
+}
+
+pub fn take_back() {
+  if @side_to_play == :sweeper { @game.put_boards_back() }
 }
 
 pub fn end_turn() {

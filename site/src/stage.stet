@@ -12,6 +12,8 @@ live scene = Scene {
   square: play.shown,
   tints: play.tints,
   drop: play.drop,
+  cursor: hand.cursor,
+  carried: hand.carried,
   preview: if play.drop == :waiting { play.preview } else { none },
 }
 
@@ -21,6 +23,10 @@ pub view Stage() {
     role="img"
     aria-label="The square"
     on.pointerdown={hand.press(event)}
+    on.pointermove={hand.slide(event)}
+    on.pointerup={hand.release(event)}
+    on.pointercancel={hand.cancel()}
+    on.pointerleave={hand.leave()}
     on.mount={await paint(element)}
   ></canvas>
 }

@@ -1,4 +1,5 @@
 // The sentences that the page builds from a game.
+import ./rules/boards { Refusal }
 import ./rules/game { Game }
 import ./rules/grid { Spot }
 import ./rules/spill { Spill }
@@ -33,6 +34,14 @@ pub fn forecast(game: Game, outcome: Spill) -> Text {
   )
   drains = if outcome.drained > 0 { " The drains take {outcome.drained}." } else { "" }
   "This scoop {listed(parts)}.{drains}"
+}
+
+pub table excuse(refusal: Refusal) -> Str {
+  :out_of_moves => "No moves left this round. Lift a board you’ve just placed to get one back."
+  :cart_empty   => "The cart is empty. Lift one of your boards first, or drag it here."
+  :no_room      => "There’s no room for a board there."
+  :no_board     => "There’s no board there."
+  :wrong_turn   => "It’s not the sweeper’s turn."
 }
 
 expect listed(["1"]) == "1" and listed(["1", "2", "5"]) == "1, 2 and 5"

@@ -1,8 +1,8 @@
 // Where things are in the picture. The square is seen from above and in front, so a stone is drawn
 // further down for each step that it's lower.
 import ../rules/game { Tilt, leftmost_tilt, rightmost_tilt, upright }
-import ../rules/grid { Spot, column_of, row_of }
-import ../rules/square { Square }
+import ../rules/grid { Gap, Spot, all_gaps, column_of, row_of }
+import ../rules/square { Square, fits_board }
 
 pub const picture_width = 960.0
 pub const picture_height = 830.0
@@ -32,4 +32,15 @@ pub fn center_of(square: Square, spot: Spot) -> Point {
 
 pub fn tilt_near(point: Point) -> Tilt {
   ((point.x - square_left) / stone_width).floor().to_int_clamped(leftmost_tilt, rightmost_tilt)
+}
+
+pub fn middle_of(square: Square, gap: Gap) -> Point {
+  center_of(square, gap.first).toward(center_of(square, gap.second), 0.5)
+}
+
+// The nearest gap that takes a board, if there's one within half a stone.
+pub fn gap_near(square: Square, point: Point) -> Gap? {
+  gaps = all_gaps().filter(gap => fits_board(square, gap))
+  nearest = try gaps.min_by(gap => middle_of(square, gap).distance(point))
+  if middle_of(square, nearest).distance(point) <= stone_width / 2.0 { nearest } else { none }
 }

@@ -1,12 +1,14 @@
 // What the picture is to show, and the amounts that glide toward it from frame to frame.
 import ../rules/game { Game, round_count, upright }
-import ../rules/grid { spot_count }
+import ../rules/grid { Gap, spot_count }
 import ../rules/spill { Spill }
 import ../rules/square { Square }
 import ./color { Color }
-import ./layout { between }
+import ./layout { Point, between, middle_of }
 
 pub const fall_time = 600ms
+
+const sweeper_post = Point { x: 598, y: 326 }
 
 // How far the scoop has got.
 pub type Drop = waiting | falling | spreading | draining
@@ -18,6 +20,8 @@ pub data Scene {
   tints: List<Color>,
   drop: Drop,
   preview: Spill?,
+  cursor: Gap?,
+  carried: Gap?,
 }
 
 pub data Motion {
@@ -26,6 +30,7 @@ pub data Motion {
   lean: F64 = 0,
   fallen: F64 = 0,
   regrown: F64 = 1,
+  sweeper: Point = sweeper_post,
   depths: List<F64> = List.filled(spot_count, 0.0),
 }
 
@@ -36,10 +41,22 @@ pub fn Motion.advance(edit self, scene: Scene, seconds: F64, is_still: Bool) {
   if not is_still { @seconds += seconds }
   @day = between(@day, F64(scene.game.round) / F64(round_count), slow)
   @lean = between(@lean, F64(scene.game.tilt - upright), quick)
+  @sweeper = @sweeper.toward(sweeper_goal(scene.game), slow)
   @regrown = if scene.drop == :waiting { between(@regrown, 1, slow) } else { 0.0 }
   fall = if is_still { 1.0 } else { 1000.0 * seconds / F64(fall_time.ms()) }
   @fallen = if scene.drop == :falling { min(@fallen + fall, 1.0) } else { 0.0 }
   for spot, stone in scene.square {
     @depths[spot] = between(@depths[spot], F64(stone.cream), quick)
+  }
+}
+
+// The sweeper stands at the end of the newest board.
+fn sweeper_goal(game: Game) -> Point {
+  board = game.boards.standing.last() else return sweeper_post
+  middle = middle_of(game.square, board)
+  if board.is_level() {
+    Point { x: middle.x + 47.0, y: middle.y + 12.0 }
+  } else {
+    Point { x: middle.x + 4.0, y: middle.y - 32.0 }
   }
 }

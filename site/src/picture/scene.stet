@@ -1,4 +1,6 @@
 // Puts the picture together, from the back to the front.
+import ../rules/boards { Move }
+import ./sweeper { Paint, draw_board, draw_cart, draw_sweeper }
 import ./cone { draw_aim, draw_cone, draw_falling_scoop, flavor_of }
 import ./preview { draw_depths, draw_ghost }
 import ./cream { draw_cream }
@@ -6,7 +8,7 @@ import ./motion { Motion, Scene }
 import ../rules/grid { Spot, spot_count }
 import ../rules/square { Square, table_number }
 import ./furniture { draw_planter, draw_table }
-import ./layout { center_of }
+import ./layout { Point, center_of }
 import ./paving { draw_paving }
 import ./pen { Pen }
 import ./town { draw_town }
@@ -16,17 +18,41 @@ pub fn draw_scene(pen: Pen, scene: Scene, motion: Motion) {
   draw_town(pen, motion.day, motion.seconds)
   draw_paving(pen, scene.square)
   draw_cone(pen, motion.lean, game.round, motion.regrown, motion.seconds)
+  pen.at(Point { x: 360, y: 308 }, () => draw_cart(pen, game.boards.in_cart()))
   draw_cream(pen, scene.square, game.boards.standing, motion.depths, scene.tints)
   if scene.preview is some(outcome) {
     draw_ghost(pen, scene.square, outcome, flavor_of(game.round).color(), motion.seconds)
   }
 
   for spot in 0..spot_count { draw_furniture(pen, scene.square, spot) }
+  pen.at(motion.sweeper, () => draw_sweeper(pen, motion.seconds))
+  draw_boards(pen, scene)
   draw_depths(pen, scene.square, scene.preview?.after else scene.square)
   landing = center_of(scene.square, game.tilt)
   if scene.preview is not none { draw_aim(pen, motion.lean, landing, motion.seconds) }
   if scene.drop == :falling {
     draw_falling_scoop(pen, motion.lean, landing, game.round, motion.fallen)
+  }
+}
+
+fn draw_boards(pen: Pen, scene: Scene) {
+  boards = scene.game.boards
+  for gap in boards.standing {
+    is_topped = scene.preview is some(outcome) and outcome.crosses(gap)
+    paint: Paint = if scene.carried == gap {
+      :lifted
+    } else if is_topped {
+      :topped
+    } else {
+      :standing
+    }
+
+    draw_board(pen, scene.square, gap, paint)
+  }
+
+  if scene.cursor is some(gap) and not boards.standing.has(gap) {
+    is_allowed = boards.allows(Move { from: scene.carried, to: gap })
+    draw_board(pen, scene.square, gap, if is_allowed { :offered } else { :refused })
   }
 }
 

@@ -43,5 +43,11 @@ pub fn Boards.make(edit self, move: Move) {
   @standing = standing
 }
 
+pub fn Boards.allows(self, move: Move) -> Bool {
+  var trial = copy self
+  trial.make(move) catch _ { return false }
+  true
+}
+
 pub fn Boards.put_back(edit self) { @standing = copy @at_start }
 pub fn Boards.begin_round(edit self) { @at_start = copy @standing }
