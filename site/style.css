@@ -24,24 +24,15 @@ main {
   color: var(--ink);
 }
 
-main > header { grid-column: 2 }
+main > header { display: flex; flex-wrap: wrap; grid-column: 2; align-items: center; gap: 0.3rem }
+.stage { grid-area: 1 / 1 / 3 }
 
-h1 { margin: 0; color: var(--berry); font-size: 1.7rem; font-style: italic }
+h1 { width: 100%; margin: 0; color: var(--berry); font-size: 1.7rem; font-style: italic }
 
 aside { display: flex; flex-direction: column; gap: 0.8rem }
 
-canvas {
-  grid-area: 1 / 1 / 3;
-  width: 100%;
-  cursor: pointer;
-  touch-action: none;
-  aspect-ratio: 960 / 830;
-  border-radius: 18px;
-  box-shadow: 0 8px 28px #4a234433;
-}
-
 @media (width < 56rem) {
   main { grid-template-columns: minmax(0, 40rem); padding: 0.5rem }
-  main > header, canvas { grid-area: auto }
+  main > header, .stage { grid-area: auto }
   h1 { font-size: 1.35rem }
 }

@@ -1,10 +1,18 @@
 // Steps that the page tests share. Points are in the picture's own units, 960 across.
 import test_tabs { BrowserTab, css, open_tab, wait }
 
+// Opens a game for two people, so that a test can play both sides.
 pub fn open_page() -> BrowserTab {
   tab = open_tab("/")
   tab.set_frame_rate(2)
+  begin(tab, ["A friend"])
   tab
+}
+
+pub fn begin(tab: BrowserTab, choices: [Str]) {
+  tab.click("New game")
+  for choice in choices { tab.click(choice) }
+  tab.click("Start")
 }
 
 fn scale(tab: BrowserTab) -> F64 { tab.bounding_box(css("canvas")).width / 960.0 }

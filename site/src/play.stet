@@ -6,22 +6,43 @@ import ./picture/motion { Drop, fall_time }
 import ./wording
 import ./rules/boards { Move }
 import ./rules/flow { Flow }
-import ./rules/game { Game, Tilt, scoop_size }
+import ./rules/game { Game, Tilt, leftmost_tilt, rightmost_tilt, scoop_size }
 import ./rules/grid { spot_count }
-import ./rules/plazas { Plaza }
+import ./rules/rivals { best_tilts, sweeper_moves }
+import ./setup { Setup }
 import ./rules/square { Square }
 
-pub var game = Game(Plaza.piazza.square())
+pub var chosen = setup.latest()
+pub var game = Game(@chosen.plaza.square())
 pub var drop = Drop.waiting
 
 // The square as it's drawn, and the color of the cream on each stone. No rule reads these.
-pub var shown: Square = Plaza.piazza.square()
+pub var shown: Square = @chosen.plaza.square()
 pub var tints = List.filled(spot_count, Color(0xffffff))
 
 pub live preview = if @game.winner() is none { some(@game.preview()) } else { none }
 
 // The side that the person at the page can play right now.
-pub live side_to_play = if @drop == :waiting { @game.turn() } else { none }
+pub live side_to_play = match @game.turn() {
+  some(side) if @drop == :waiting and @chosen.is_person(side) => some(side)
+  else => none
+}
+
+// It's always a person who lets a scoop drop, so that they've seen its final preview.
+pub live can_end_turn = @side_to_play is not none
+  or (@game.turn() == :sweeper and @drop == :waiting and not rival_turn.running)
+
+task open_first_game { rival_turn() }
+
+pub fn start(next: Setup) {
+  drop_scoop.stop()
+  @chosen = next
+  @game = Game(next.plaza.square())
+  @shown = next.plaza.square()
+  @drop = :waiting
+  setup.remember(next)
+  rival_turn()
+}
 
 pub fn aim(tilt: Tilt) {
   if @side_to_play == :cone and tilt != @game.tilt { @game.aim(tilt) }
@@ -37,10 +58,41 @@ pub fn take_back() {
 }
 
 pub fn end_turn() {
-  match @side_to_play {
-    some(:cone) => @game.lock_tilt()
-    some(:sweeper) => drop_scoop()
-    none => {}
+  if not @can_end_turn { return }
+  if @game.turn() == :sweeper { return drop_scoop() }
+  @game.lock_tilt()
+  rival_turn()
+}
+
+action rival_turn() {
+  restart if running
+
+  side = @game.turn() else return
+  if @chosen.is_person(side) { return }
+  await sleep(400ms)
+  if side == :cone { await tilt_as_rival() } else { await sweep_as_rival() }
+}
+
+// A sleepy cone lolls anywhere in every third round.
+fn tilt_as_rival() {
+  if @chosen.rival == :sleepy and @game.round % 3 == 1 {
+    @game.aim(leftmost_tilt + Random.below(rightmost_tilt - leftmost_tilt + 1))
+  } else {
+    tilts = best_tilts(@game)
+    @game.aim(tilts[Random.below(tilts.size)])
+  }
+
+  await sleep(500ms)
+  @game.lock_tilt()
+}
+
+// A sleepy sweeper makes only one move a round.
+fn sweep_as_rival() {
+  var moves = sweeper_moves(@game)
+  if @chosen.rival == :sleepy { moves.truncate(1) }
+  for move in moves {
+    @game.move_board(move) catch _ { panic("the rival's move was refused") }
+    await sleep(700ms)
   }
 }
 
@@ -65,6 +117,8 @@ action drop_scoop() {
   await sleep(400ms)
   @game.drop_scoop()
   @drop = :waiting
+  if @chosen.rival != :friend and @game.winner() == @chosen.side { setup.record_win(@chosen) }
+  rival_turn()
 }
 
 fn show_flow(flow: Flow) {

@@ -18,17 +18,24 @@ live scene = Scene {
 }
 
 pub view Stage() {
-  <canvas
-    id="square"
-    role="img"
-    aria-label="The square"
-    on.pointerdown={hand.press(event)}
-    on.pointermove={hand.slide(event)}
-    on.pointerup={hand.release(event)}
-    on.pointercancel={hand.cancel()}
-    on.pointerleave={hand.leave()}
-    on.mount={await paint(element)}
-  ></canvas>
+  <div class="stage">
+    <canvas
+      id="square"
+      role="img"
+      aria-label="The square"
+      on.pointerdown={hand.press(event)}
+      on.pointermove={hand.slide(event)}
+      on.pointerup={hand.release(event)}
+      on.pointercancel={hand.cancel()}
+      on.pointerleave={hand.leave()}
+      on.mount={await paint(element)}
+    ></canvas>
+    if play.game.winner() is some(winner) {
+      <p class="banner {winner.name}">
+        if winner == :sweeper { "The sweeper saves the day" } else { "The cone takes the square" }
+      </p>
+    }
+  </div>
 }
 
 fn paint(canvas: HTMLCanvasElement) {

@@ -3,7 +3,7 @@ import ./rules/boards { Refusal }
 import ./rules/game { Game }
 import ./rules/grid { Spot }
 import ./rules/spill { Spill }
-import ./rules/square { Square, clean_tables, table_number }
+import ./rules/square { Square, clean_count, clean_tables, table_count, table_number }
 
 // The first scoop drops at noon, and there's one an hour.
 pub fn hour(round: Int) -> Text {
@@ -34,6 +34,15 @@ pub fn forecast(game: Game, outcome: Spill) -> Text {
   )
   drains = if outcome.drained > 0 { " The drains take {outcome.drained}." } else { "" }
   "This scoop {listed(parts)}.{drains}"
+}
+
+pub fn epilogue(game: Game) -> Text {
+  (clean, tables) = (clean_count(game.square), table_count(game.square))
+  if game.winner() == :sweeper {
+    "The sun has set, with {clean} of the {tables} tables still clean."
+  } else {
+    "After the {hour(game.round - 1)} scoop, {tables - clean} of the {tables} tables stand in cream."
+  }
 }
 
 pub table excuse(refusal: Refusal) -> Str {

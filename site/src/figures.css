@@ -1,16 +1,6 @@
 section { display: grid; gap: 0.4rem }
-p { margin: 0 }
 h2 { display: flex; align-items: baseline; justify-content: space-between; margin: 0; font-size: 1rem }
 h2 small { font: 0.8rem var(--font-sans) }
-
-.turn { gap: 0.55rem; padding: 0.85rem; border-radius: 16px; background: white; box-shadow: 0 2px 10px #4a23441c }
-.turn h2 { font-size: 1.15rem }
-
-/* This has room for its longest text, so that the button below it stays under the pointer. */
-.forecast { display: grid; align-content: center; min-height: 4.9rem; padding: 0.4rem 0.7rem; border-radius: 10px; background: #e6f6f0 }
-.forecast.spoils { background: #ffe6e6; color: #8f1515 }
-.controls { display: grid; align-items: center; min-height: 2rem }
-.cart { display: flex; align-items: center; justify-content: space-between }
 
 ol { display: grid; grid-template-columns: repeat(8, 1fr); gap: 0.4rem; margin: 0; padding: 0; list-style: none }
 li { display: grid; place-items: center; height: 1.9rem; margin: 0; font-weight: 700 }

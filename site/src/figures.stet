@@ -1,48 +1,10 @@
-// The controls and figures beside the picture.
+// The figures beside the picture: the hour, the tables and the ledger of cream.
 import ./play
 import ./picture/cone { flavor_of }
 import ./rules/game { dropped_before, round_count, scoop_size }
 import ./rules/grid { spot_name }
 import ./rules/square { clean_count, table_number }
-import ./wording { doomed_tables, forecast, hour }
-
-pub view Turn() {
-  <section class="turn">
-    <Forecast/>
-    <div class="controls">
-      if play.side_to_play == :sweeper { <Cart/> }
-    </div>
-    <button class="primary" aria-disabled={play.side_to_play is none} on.click={play.end_turn()}>
-      if play.game.turn() == :cone { "Lock the tilt" } else { "Let it drop" }
-    </button>
-  </section>
-}
-
-view Cart() {
-  boards = play.game.boards
-  moves = boards.moves_left().with_noun("move", "moves")
-
-  <p class="cart">
-    <span>"{moves} left · {boards.in_cart().with_noun("board", "boards")} in the cart"</span>
-    <button class="small" disabled={boards.standing == boards.at_start} on.click={play.take_back()}>
-      "Take back"
-    </button>
-  </p>
-}
-
-view Forecast() {
-  outcome = play.preview else return
-  round = play.game.round
-
-  <p
-    class="forecast"
-    class.spoils={not doomed_tables(play.game.square, outcome).is_empty()}
-    role="status"
-  >
-    <b>"{scoop_size(round)} units of {flavor_of(round).name} on {spot_name(play.game.tilt)}"</b>
-    <span>{forecast(play.game, outcome)}</span>
-  </p>
-}
+import ./wording { hour }
 
 pub view Day() {
   round = play.game.round

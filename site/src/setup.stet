@@ -1,0 +1,28 @@
+// The choices that begin a game, and what the browser remembers between visits.
+import json { Json }
+import storage
+import ./rules/game { Side }
+import ./rules/plazas { Plaza }
+
+pub type Rival = sleepy | sharp | friend
+
+pub data Setup { plaza: Plaza = :piazza, side: Side = :sweeper, rival: Rival = :sleepy }
+Setup is Json
+
+pub fn Setup.is_person(self, side: Side) -> Bool { @rival == :friend or @side == side }
+
+data Memory { latest: Setup = Setup {}, wins: List<Setup> = [] }
+Memory is Json
+
+live memory = storage.slot("great-cone", Memory {})
+
+pub fn latest() -> Setup { @memory.value.latest }
+pub fn has_won(setup: Setup) -> Bool { @memory.value.wins.has(setup) }
+
+pub fn remember(setup: Setup) { @memory.change(it => it.latest = setup) }
+
+pub fn record_win(setup: Setup) {
+  @memory.change(it => {
+    if not it.wins.has(setup) { it.wins.push(setup) }
+  })
+}

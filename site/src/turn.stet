@@ -1,0 +1,103 @@
+// The card that says whose turn it is and what the scoop will do, or else how the game ended.
+import ./picture/cone { flavor_of }
+import ./play
+import ./rules/game { Side, leftmost_tilt, rightmost_tilt, scoop_size }
+import ./rules/grid { spot_name }
+import ./setup { Setup }
+import ./wording { doomed_tables, epilogue, forecast }
+
+pub view Turn() {
+  <section class="turn" tabindex="-1">
+    if play.game.winner() is some(winner) { <Ending winner={winner}/> } else { <Round/> }
+  </section>
+}
+
+fn prompt() -> (Str, Str) {
+  if play.drop != :waiting {
+    return ("Look out below!", "The cream settles, and the drains swallow.")
+  }
+
+  match (play.side_to_play, play.game.turn()) {
+    (some(:cone), _) => ("Cone, pick your spot", "Drag across the picture to tilt.")
+    (some(:sweeper), _) => ("Sweeper, to your boards", "Click between stones to stand or lift one.")
+    (_, some(:cone)) => ("The cone is tilting…", "You’ll see the spill before it happens.")
+    _ if play.can_end_turn => ("The sweeper is ready", "This is just how your scoop will settle.")
+    else => ("The sweeper is running…", "Watch where the boards go.")
+  }
+}
+
+view Round() {
+  (title, hint) = prompt()
+
+  <hgroup><h2 aria-live="polite">{title}</h2><p>{hint}</p></hgroup>
+  <Forecast/>
+  if play.side_to_play == :cone { <TiltSlider/> } else { <Cart/> }
+
+  // The second click of a pair would end the next turn too.
+  <button
+    class="primary go"
+    aria-disabled={not play.can_end_turn}
+    on.click={if event.click_count < 2 { play.end_turn() }}
+  >
+    if play.side_to_play == :cone { "Lock the tilt" } else { "Let it drop" }
+  </button>
+}
+
+view TiltSlider() {
+  <input
+    class="controls"
+    type="range"
+    aria-label="Tilt"
+    aria-valuetext={spot_name(play.game.tilt)}
+    min={leftmost_tilt}
+    max={rightmost_tilt}
+    value={play.game.tilt}
+    on.input={play.aim(value)}
+  />
+}
+
+view Cart() {
+  boards = play.game.boards
+  moves = boards.moves_left().with_noun("move", "moves")
+  has_moved = play.side_to_play == :sweeper and boards.standing != boards.at_start
+
+  <p class="controls cart">
+    <span>"{moves} left · {boards.in_cart().with_noun("board", "boards")} in the cart"</span>
+    if play.chosen.is_person(:sweeper) {
+      <button class="small" disabled={not has_moved} on.click={play.take_back()}>
+        "Take back"
+      </button>
+    }
+  </p>
+}
+
+view Forecast() {
+  outcome = play.preview else return
+  round = play.game.round
+  spoils = not doomed_tables(play.game.square, outcome).is_empty()
+
+  <p class="forecast" class.spoils={spoils} role="status">
+    <b>"{scoop_size(round)} units of {flavor_of(round).name} on {spot_name(play.game.tilt)}"</b>
+    <span>{forecast(play.game, outcome)}</span>
+  </p>
+}
+
+view Ending(winner: Side) {
+  chosen = play.chosen
+  other_side: Side = if chosen.side == :cone { :sweeper } else { :cone }
+
+  <h2>
+    if chosen.rival == :friend {
+      "Well played, both"
+    } else if chosen.side == winner {
+      "You win!"
+    } else {
+      "Not this time"
+    }
+  </h2>
+  <p class="forecast" role="status">{epilogue(play.game)}</p>
+  <button class="primary go" on.click={play.start(chosen)}>"Play again"</button>
+  if chosen.rival != :friend {
+    <button on.click={play.start(Setup { ..chosen, side: other_side })}>"Swap sides"</button>
+  }
+}
