@@ -1,6 +1,7 @@
 import icons { Icon }
 import widgets/toasts
 import ./figures { Day, Ledger, Tables }
+import ./hints { Hints }
 import ./new_game { NewGame }
 import ./stage { Stage }
 import ./turn { Turn }
@@ -16,7 +17,7 @@ view Page() {
       </button>
     </header>
     <Stage/>
-    <aside><Turn/><Day/><Tables/><Ledger/></aside>
+    <aside><Turn/><Hints/><Day/><Tables/><Ledger/></aside>
     if @is_choosing { <NewGame on.close={@is_choosing = false}/> }
     <toasts.ToastList/>
   </main>

@@ -4,6 +4,7 @@ import ./picture/layout { picture_height, picture_width }
 import ./picture/pen { Pen }
 import ./picture/scene { draw_scene }
 import ./hand
+import ./hints
 import ./picture/motion { Motion, Scene }
 import ./play
 
@@ -12,6 +13,7 @@ live scene = Scene {
   square: play.shown,
   tints: play.tints,
   drop: play.drop,
+  marked: hints.marked,
   cursor: hand.cursor,
   carried: hand.carried,
   preview: if play.drop == :waiting { play.preview } else { none },

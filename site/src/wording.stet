@@ -1,7 +1,9 @@
 // The sentences that the page builds from a game.
+import ./rules/advice { Suggestion }
 import ./rules/boards { Refusal }
 import ./rules/game { Game }
-import ./rules/grid { Spot }
+import ./rules/grid { Spot, column_name }
+import ./rules/line { Line }
 import ./rules/spill { Spill }
 import ./rules/square { Square, clean_count, clean_tables, table_count, table_number }
 
@@ -15,7 +17,7 @@ fn listed(items: [Text]) -> Text {
   if items.size == 1 { last } else { "{items[..items.size - 1].join(", ")} and {last}" }
 }
 
-pub fn tables_named(square: Square, spots: [Spot]) -> Text {
+fn tables_named(square: Square, spots: [Spot]) -> Text {
   numbers = listed(spots.map(spot => "{table_number(square, spot)}"))
   if spots.size == 1 { "table {numbers}" } else { "tables {numbers}" }
 }
@@ -34,6 +36,28 @@ pub fn forecast(game: Game, outcome: Spill) -> Text {
   )
   drains = if outcome.drained > 0 { " The drains take {outcome.drained}." } else { "" }
   "This scoop {listed(parts)}.{drains}"
+}
+
+pub fn line_name(game: Game, line: Line) -> Text {
+  is_all = line.tables.size == table_count(game.square)
+  tables = if is_all {
+    "all {line.tables.size} tables"
+  } else {
+    tables_named(game.square, line.tables)
+  }
+
+  "{line.gaps.size.with_noun("board seals", "boards seal")} {tables}"
+}
+
+pub fn line_weakness(game: Game, suggestion: Suggestion) -> Text {
+  missing = suggestion.line.missing(game.boards.standing).size
+  progress = if missing == 0 { "Complete." } else { "{missing} to place." }
+  siege = suggestion.siege else return "{progress} No steady pour tops it today."
+  if siege.round == game.round and game.turn() == :sweeper {
+    "{progress} But this scoop tops it!"
+  } else {
+    "{progress} Pouring at {column_name(siege.tilt)} tops it at {hour(siege.round)}."
+  }
 }
 
 pub fn epilogue(game: Game) -> Text {

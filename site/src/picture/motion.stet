@@ -1,6 +1,7 @@
 // What the picture is to show, and the amounts that glide toward it from frame to frame.
 import ../rules/game { Game, round_count, upright }
 import ../rules/grid { Gap, spot_count }
+import ../rules/line { Line }
 import ../rules/spill { Spill }
 import ../rules/square { Square }
 import ./color { Color }
@@ -20,6 +21,7 @@ pub data Scene {
   tints: List<Color>,
   drop: Drop,
   preview: Spill?,
+  marked: Line?,
   cursor: Gap?,
   carried: Gap?,
 }

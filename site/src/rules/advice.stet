@@ -1,7 +1,10 @@
 // The lines that the page suggests: for the sweeper to wall off, and for the cone to overwhelm.
+import ./boards { board_count }
 import ./game { Game, Tilt, leftmost_tilt, rightmost_tilt, round_count, scoop_size }
+import ./grid { Gap }
 import ./line { Line }
 import ./narrows { survey }
+import ./rivals { spare_boards }
 import ./spill { pour }
 import ./square { Square }
 
@@ -12,7 +15,8 @@ pub data Siege { tilt: Tilt, round: Int }
 
 pub data Suggestion { line: Line, siege: Siege? }
 
-// Lines that this scoop would cross to a table come first, and then those with most tables a board.
+// Lines round a table that this scoop threatens come first, and then those with fewest boards a
+// table.
 pub fn suggestions(game: Game) -> List<Suggestion> {
   lines = survey(game.square, game.boards.standing)
   var best = lines.filter(line => not lines.any(other => outdoes(other, line)))
@@ -25,7 +29,14 @@ pub fn suggestions(game: Game) -> List<Suggestion> {
   })
 
   best.truncate(most_shown)
-  best.map(line => Suggestion { line, siege: quickest_siege(game, line) })
+  spares = spare_boards(game)
+  best.map(line => Suggestion { line, siege: quickest_siege(game, line, once_built(line, spares)) })
+}
+
+// The boards that stand once a line is built, with the first of the spares moved to it if need be.
+fn once_built(line: Line, spares: [Gap]) -> List<Gap> {
+  others = spares.filter(board => not line.gaps.has(board))
+  line.gaps + others[max(0, others.size + line.gaps.size - board_count)..]
 }
 
 fn outdoes(line: Line, other: Line) -> Bool {
@@ -34,16 +45,16 @@ fn outdoes(line: Line, other: Line) -> Bool {
     and other.tables.all(spot => line.tables.has(spot))
 }
 
-// This takes the whole line to be standing, and no other board.
-fn quickest_siege(game: Game, line: Line) -> Siege? {
+fn quickest_siege(game: Game, line: Line, boards: [Gap]) -> Siege? {
   var quickest: Siege? = none
   for tilt in leftmost_tilt..=rightmost_tilt {
     var square: Square = copy game.square
     for round in game.round..(quickest?.round else round_count) {
       is_locked = round == game.round and game.turn() == :sweeper
-      outcome = pour(square, line.gaps, if is_locked { game.tilt } else { tilt }, scoop_size(round))
+      landing = if is_locked { game.tilt } else { tilt }
+      outcome = pour(square, boards, landing, scoop_size(round))
       if line.gaps.any(gap => outcome.crosses(gap)) {
-        quickest = Siege { tilt: if is_locked { game.tilt } else { tilt }, round }
+        quickest = Siege { tilt: landing, round }
         break
       }
 

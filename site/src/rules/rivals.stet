@@ -34,7 +34,7 @@ fn outlook(game: Game, boards: [Gap]) -> Int {
 }
 
 // The boards that stand, starting with the one that would be missed least.
-fn spare_boards(game: Game) -> List<Gap> {
+pub fn spare_boards(game: Game) -> List<Gap> {
   standing = game.boards.standing
   losses = standing.map(board => (-outlook(game, standing.filter(other => other != board)), board))
   losses.sorted_by(loss => loss.0).map(loss => loss.1)

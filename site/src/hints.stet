@@ -1,0 +1,71 @@
+// The list of the narrowest places, and which of them is marked on the square.
+import ./play
+import ./rules/advice { Suggestion, suggestions }
+import ./rules/grid { Gap, Spot }
+import ./rules/rivals { moves_to_build }
+import ./wording { line_name, line_weakness }
+
+live listed = if play.game.winner() is none { suggestions(play.game) } else { List<Suggestion>() }
+
+// A line is known by its tables, since its gaps may shift as boards are moved.
+var picked = List<Spot>()
+var is_marking = true
+
+live current = @listed.first_where(it => it.line.tables == @picked) else @listed.first()
+pub live marked = if @is_marking and play.side_to_play is not none { @current?.line } else { none }
+
+pub view Hints() {
+  if play.game.winner() is not none { return }
+  <section>
+    <header>
+      <h2>"Narrowest places"</h2>
+      <label><input type="checkbox" role="switch" checked={edit @is_marking}/>"Mark in gold"</label>
+    </header>
+    if @listed.is_empty() { <p>"No table can be walled off with five boards."</p> }
+    <ul tabindex="-1">
+      for i, suggestion in @listed key i { <Hint suggestion={suggestion}/> }
+    </ul>
+  </section>
+}
+
+view Hint(suggestion: Suggestion) {
+  line = suggestion.line
+
+  <li
+    class="hint"
+    class.marked={@marked == line}
+    on.pointermove={@picked = copy line.tables}
+    on.focusin={@picked = copy line.tables}
+  >
+    <button class="plain" on.click={@picked = copy line.tables}>
+      <b>{line_name(play.game, line)}</b>
+      <span class="sr-only">{line.gaps.map(gap => gap.name()).join(", ")}</span>
+      <small>{line_weakness(play.game, suggestion)}</small>
+    </button>
+    if play.side_to_play == :sweeper {
+      <Build gaps={line.gaps}/>
+    } else if play.side_to_play == :cone and suggestion.siege is some(siege) {
+      <button class="small" on.click={play.aim(siege.tilt)}>"Aim"</button>
+    }
+  </li>
+}
+
+// The button says so if there aren't the moves to finish the line in this round.
+view Build(gaps: [Gap]) {
+  live moves = moves_to_build(play.game, gaps)
+  live missing = gaps.count(gap => not play.game.boards.standing.has(gap))
+
+  <button
+    class="small"
+    disabled={@moves.is_empty()}
+    on.click={for move in copy @moves { play.move_board(move) }}
+  >
+    if @missing == 0 {
+      "Built"
+    } else if 0 < @moves.size < @missing {
+      "Build {@moves.size}"
+    } else {
+      "Build"
+    }
+  </button>
+}
