@@ -1,24 +1,31 @@
 import icons { Icon }
 import widgets/toasts
 import ./figures { Day, Ledger, Tables }
+import ./help { Help }
 import ./hints { Hints }
+import ./keys
 import ./new_game { NewGame }
 import ./stage { Stage }
 import ./turn { Turn }
 
 view Page() {
   var is_choosing = false
+  var is_reading_help = false
 
-  <main class="light">
+  <main class="light" on.keydown={keys.press(event)}>
     <header>
       <h1>"The Great Cone Melts"</h1>
       <button class="small" on.click={@is_choosing = true}>
         <Icon name={icons.ice_cream_cone}/>"New game"
       </button>
+      <button class="small" on.click={@is_reading_help = true}>
+        <Icon name={icons.book_open}/>"How to play"
+      </button>
     </header>
     <Stage/>
     <aside><Turn/><Hints/><Day/><Tables/><Ledger/></aside>
     if @is_choosing { <NewGame on.close={@is_choosing = false}/> }
+    if @is_reading_help { <Help on.close={@is_reading_help = false}/> }
     <toasts.ToastList/>
   </main>
 }

@@ -5,6 +5,8 @@ import ./picture/pen { Pen }
 import ./picture/scene { draw_scene }
 import ./hand
 import ./hints
+import ./keys
+import ./wording { describe_stone }
 import ./picture/motion { Motion, Scene }
 import ./play
 
@@ -14,6 +16,7 @@ live scene = Scene {
   tints: play.tints,
   drop: play.drop,
   marked: hints.marked,
+  chosen_stone: keys.chosen_stone,
   cursor: hand.cursor,
   carried: hand.carried,
   preview: if play.drop == :waiting { play.preview } else { none },
@@ -22,9 +25,8 @@ live scene = Scene {
 pub view Stage() {
   <div class="stage">
     <canvas
-      id="square"
       role="img"
-      aria-label="The square"
+      aria-label="{play.chosen.plaza.title}, under a giant ice cream cone"
       on.pointerdown={hand.press(event)}
       on.pointermove={hand.slide(event)}
       on.pointerup={hand.release(event)}
@@ -32,6 +34,9 @@ pub view Stage() {
       on.pointerleave={hand.leave()}
       on.mount={await paint(element)}
     ></canvas>
+    <p class="sr-only" role="status">
+      if keys.chosen_stone is some(spot) { {describe_stone(play.game, spot)} }
+    </p>
     if play.game.winner() is some(winner) {
       <p class="banner {winner.name}">
         if winner == :sweeper { "The sweeper saves the day" } else { "The cone takes the square" }

@@ -2,7 +2,7 @@
 import ./rules/advice { Suggestion }
 import ./rules/boards { Refusal }
 import ./rules/game { Game }
-import ./rules/grid { Spot, column_name }
+import ./rules/grid { Spot, column_name, spot_name }
 import ./rules/line { Line }
 import ./rules/spill { Spill }
 import ./rules/square { Square, clean_count, clean_tables, table_count, table_number }
@@ -58,6 +58,15 @@ pub fn line_weakness(game: Game, suggestion: Suggestion) -> Text {
   } else {
     "{progress} Pouring at {column_name(siege.tilt)} tops it at {hour(siege.round)}."
   }
+}
+
+// For someone who steps over the square with a screen reader.
+pub fn describe_stone(game: Game, spot: Spot) -> Text {
+  stone = game.square[spot]
+  kind = if stone.is_table() { tables_named(game.square, [spot]) } else { "{stone.kind.name}" }
+  boards = game.boards.standing.filter(gap => gap.first == spot or gap.second == spot)
+  names = if boards.is_empty() { "none" } else { listed(boards.map(gap => gap.name())) }
+  "{spot_name(spot)}, {kind}, {stone.cream.with_noun("unit", "units")} of cream. Boards: {names}."
 }
 
 pub fn epilogue(game: Game) -> Text {

@@ -1,6 +1,6 @@
 // What the picture is to show, and the amounts that glide toward it from frame to frame.
 import ../rules/game { Game, round_count, upright }
-import ../rules/grid { Gap, spot_count }
+import ../rules/grid { Gap, Spot, spot_count }
 import ../rules/line { Line }
 import ../rules/spill { Spill }
 import ../rules/square { Square }
@@ -22,6 +22,7 @@ pub data Scene {
   drop: Drop,
   preview: Spill?,
   marked: Line?,
+  chosen_stone: Spot?,
   cursor: Gap?,
   carried: Gap?,
 }

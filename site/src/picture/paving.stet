@@ -13,7 +13,7 @@ pub fn draw_paving(pen: Pen, square: Square) {
     color = Color(0xbfc0cb).mixed(Color(0x77809e), lowness).lightened(0.09 * scatter(spot))
     pen.at(center_of(square, spot), () => {
       draw_stone(pen, color, spot)
-      if square[spot].kind == :drain { draw_grate(pen, "#2e2c42", "#a5abc0") }
+      if square[spot].kind == :drain { draw_grate(pen) }
     })
   }
 
@@ -42,10 +42,17 @@ fn draw_stone(pen: Pen, color: Color, seed: Int) {
   pen.line("#4a234416", 1.5, [(x, y), (x + 6.0, y + 3.0), (x + 12.0, y + 1.0)])
 }
 
-pub fn draw_grate(pen: Pen, hole: Str, bars: Str) {
+fn draw_grate(pen: Pen) {
+  bars = "#a5abc0"
   pen.oval(bars, 0, 0, 26, 18)
-  pen.oval(hole, 0, 0, 23, 15)
+  pen.oval("#2e2c42", 0, 0, 23, 15)
   for (x, reach) in [(-14.0, 11.0), (-5.0, 14.0), (5.0, 14.0), (14.0, 11.0)] {
     pen.line(bars, 3, [(x, -reach), (x, reach)])
   }
+}
+
+pub fn draw_stone_outline(pen: Pen) {
+  (x, y) = (stone_width / 2.0 - 5.0, stone_depth / 2.0 - 4.0)
+  pen.line("#2d2438", 6, [(-x, -y), (x, -y), (x, y), (-x, y), (-x, -y)])
+  pen.stroke("#ffffff", 3)
 }

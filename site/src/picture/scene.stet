@@ -10,7 +10,7 @@ import ../rules/grid { Spot, spot_count }
 import ../rules/square { Square, table_number }
 import ./furniture { draw_planter, draw_table }
 import ./layout { Point, center_of }
-import ./paving { draw_paving }
+import ./paving { draw_paving, draw_stone_outline }
 import ./pen { Pen }
 import ./town { draw_town }
 
@@ -28,6 +28,10 @@ pub fn draw_scene(pen: Pen, scene: Scene, motion: Motion) {
 
   for spot in 0..spot_count { draw_furniture(pen, scene.square, spot) }
   pen.at(motion.sweeper, () => draw_sweeper(pen, motion.seconds))
+  if scene.chosen_stone is some(spot) {
+    pen.at(center_of(scene.square, spot), () => draw_stone_outline(pen))
+  }
+
   draw_boards(pen, scene)
   draw_depths(pen, scene.square, scene.preview?.after else scene.square)
   landing = center_of(scene.square, game.tilt)

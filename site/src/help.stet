@@ -1,0 +1,46 @@
+// The rules, as a player needs them.
+import widgets/dialog
+import widgets/shortcuts
+import ./keys
+import ./rules/boards { board_count, moves_per_round }
+import ./rules/flow { board_height }
+import ./rules/game { round_count }
+import ./rules/spill { drain_thirst }
+
+pub view Help(on.close) {
+  <dialog.Dialog class="help" aria-label="How to play" on.close={on.close()}>
+    <h2 tabindex="-1" autofocus>"How to play"</h2>
+    <p>
+      "{round_count} scoops drop before sunset. The sweeper wins by keeping half the cafe tables "
+      "clean until then. One unit of cream on its stone spoils a table for good."
+    </p>
+    <ol>
+      <li><b>"The cone tilts "</b>"to choose where the scoop lands."</li>
+      <li>
+        <b>"The sweeper stands up to {moves_per_round} boards "</b>
+        "in new places, and owns {board_count}. Click a gap to stand one, click a board to lift "
+        "it, or drag it. Lifting is free."
+      </li>
+      <li>
+        <b>"The scoop drops, "</b>
+        "just as the preview shows. A stone marked 2→4 has 2 units now and will have 4. A red "
+        "board is about to be topped."
+      </li>
+    </ol>
+    <h3>"How cream moves"</h3>
+    <p>
+      "The square slopes down in steps, each one unit high. Over and over, in reading order, each "
+      "stone passes a unit to its lowest neighbor, if that’s at least 2 lower, counting the cream. "
+      "Ties go down, left, right, then up. The last unit sticks. A board holds back {board_height} "
+      "units above its higher stone, and a planter holds back any amount. When all is still, each "
+      "drain swallows up to {drain_thirst} from its own stone."
+    </p>
+    <h3>"Narrowest places"</h3>
+    <p>
+      "Fill the gold gaps, and cream has no way round to the gold stones. It can still pile up and "
+      "go over, so each hint says how soon that could be if the cone keeps pouring in one place."
+    </p>
+    <details><summary>"Keys"</summary><shortcuts.Sheet commands={keys.commands}/></details>
+    <footer><button class="primary" on.click={on.close()}>"Back to the square"</button></footer>
+  </dialog.Dialog>
+}
