@@ -28,6 +28,7 @@ main > header { display: flex; flex-wrap: wrap; grid-column: 2; align-items: cen
 .stage { grid-area: 1 / 1 / 3 }
 
 h1 { width: 100%; margin: 0; color: var(--berry); font-size: 1.7rem; font-style: italic }
+h1 + p { width: 100%; margin: -0.3rem 0 0.1rem }
 
 aside { display: flex; flex-direction: column; gap: 0.8rem }
 

@@ -15,6 +15,7 @@ view Page() {
   <main class="light" on.keydown={keys.press(event)}>
     <header>
       <h1>"The Great Cone Melts"</h1>
+      <p>"Can half the cafe tables stay clean until sunset?"</p>
       <button class="small" on.click={@is_choosing = true}>
         <Icon name={icons.ice_cream_cone}/>"New game"
       </button>

@@ -32,3 +32,36 @@ test "the preview names the table that a scoop will spoil, and the scoop then sp
   expect tab.texts(css(".tables h2")) == ["7 tables clean the sweeper needs 4"]
   expect tab.texts(css(".day h2")) == ["It’s 1 pm 7 scoops until sunset"]
 }
+
+test "the stones that a scoop will wet are tinted beforehand, and no others are" {
+  tab = open_page()
+  tab.click("Mark in gold")
+
+  // These are C1, A3 and B5, which a scoop on B1 reaches, and D1, C2 and C5, which it doesn't.
+  points = [
+    (240.0, 374.0), (80.0, 490.0), (160.0, 606.0), (320.0, 374.0), (240.0, 428.0), (240.0, 606.0),
+  ]
+  expected = [true, true, true, false, false, false]
+  tab.type("Tilt", "9")
+  bare = points.map(((x, y)) => color(tab, x, y))
+  tab.type("Tilt", "1")
+  for i, (x, y) in points { expect (color(tab, x, y) != bare[i]) == expected[i] }
+  tab.click("Lock the tilt")
+  let_it_drop(tab)
+  tab.type("Tilt", "9")
+  for i, (x, y) in points { expect (color(tab, x, y) == "ff9dbb") == expected[i] }
+}
+
+test "the page fits a phone" {
+  tab = open_page()
+  tab.resize(360, 740)
+  tab.click("Lock the tilt")
+  expect not tab.overflows_horizontally(css("html"))
+}
+
+test "random presses break nothing" {
+  set_time_limit(120s)
+  tab = open_page()
+  tab.run_random_steps(40)
+  expect tab.has_text(css("h1"), "The Great Cone Melts")
+}

@@ -1,4 +1,4 @@
-h3 { margin-bottom: 0; font-size: 1rem }
+h3 { margin-bottom: 0.4rem; font-size: 1rem }
 .choices { display: grid; grid-auto-columns: minmax(0, 1fr); grid-auto-flow: column; gap: 0.5rem }
 
 .choices button {

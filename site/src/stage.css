@@ -12,7 +12,7 @@ canvas {
 
 .banner {
   position: absolute;
-  top: 33%;
+  top: 3%;
   left: 50%;
   margin: 0;
   padding: 0.25em 1em;
@@ -21,7 +21,7 @@ canvas {
   background: var(--berry);
   box-shadow: 0 8px 24px #2a1b3a66;
   color: white;
-  font: italic 700 4.6cqw var(--font-heading);
+  font: italic 700 4.2cqw var(--font-heading);
   white-space: nowrap;
   translate: -50%;
   rotate: -2deg;

@@ -1,5 +1,6 @@
 // The monument, and the scoop that leaves it.
 import browser
+import ../rules/game { round_count }
 import ./color { Color }
 import ./layout { Point, picture_width }
 import ./pen { Pen, scatter }
@@ -17,10 +18,10 @@ pub table Flavor | css: Literal {
 
 pub fn Flavor.color(self) -> Color { Color(@css[1..].parse_digits(16) else panic("not a color")) }
 
-pub fn flavor_of(round: Int) -> Flavor { Flavor.all[round % Flavor.all.size] }
+pub fn flavor_of(round: Int) -> Flavor { Flavor.all[round] }
 
 const pivot = Point { x: picture_width / 2.0, y: 284 }
-const radians_per_column = 0.25
+const radians_per_column = 0.19
 const top_scoop_reach = 228.0
 const scoop_radius = 47.0
 
@@ -57,6 +58,8 @@ fn draw_wafer(pen: Pen) {
 
   pen.polygon("#7a3d1c30", [(30.0, -152.0), (66.0, -152.0), (6.0, 0.0), (0.0, 0.0)])
   pen.context.restore()
+  pen.oval("#f6c988", 0, -152, 67, 13)
+  pen.oval("#a8672c", 0, -153, 59, 8)
 }
 
 fn draw_plinth(pen: Pen) {
@@ -66,7 +69,9 @@ fn draw_plinth(pen: Pen) {
   pen.disc("#f5cf72", 0, -3, 7)
 }
 
+// The cone holds only the scoops that are still to come, so it's empty by sunset.
 fn draw_scoop(pen: Pen, round: Int, radius: F64, seconds: F64) {
+  if round >= round_count { return }
   color = flavor_of(round).color()
   pen.context.scale(radius / scoop_radius, radius / scoop_radius)
   pen.disc(color.shaded(0.14).css(), 0, 0, scoop_radius)

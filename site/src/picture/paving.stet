@@ -1,16 +1,20 @@
 // The stones, the drains in them, and the letters and numbers that name them.
 import ../rules/game { upright }
 import ../rules/grid { column_name, columns, rows, spot_count }
+import ../rules/line { Line }
 import ../rules/square { Square }
 import ./color { Color }
 import ./layout { center_of, picture_width, square_top, step_rise, stone_depth, stone_width }
 import ./pen { Pen, scatter }
 
-pub fn draw_paving(pen: Pen, square: Square) {
+// The stones that the marked line shelters are gilded.
+pub fn draw_paving(pen: Pen, square: Square, marked: Line?) {
   for spot in 0..spot_count {
     // Lower stones are darker, so that the slope can be read at a glance.
     lowness = F64(square[upright].height - square[spot].height) / F64(square[upright].height)
-    color = Color(0xbfc0cb).mixed(Color(0x77809e), lowness).lightened(0.09 * scatter(spot))
+    is_gilded = marked is some(line) and line.shelters(spot)
+    (high, low) = if is_gilded { (0xfbe9b4, 0xd6b478) } else { (0xbfc0cb, 0x77809e) }
+    color = Color(high).mixed(Color(low), lowness).lightened(0.09 * scatter(spot))
     pen.at(center_of(square, spot), () => {
       draw_stone(pen, color, spot)
       if square[spot].kind == :drain { draw_grate(pen) }

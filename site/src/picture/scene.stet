@@ -1,7 +1,6 @@
 // Puts the picture together, from the back to the front.
 import ../rules/boards { Move }
-import ./sweeper { Paint, draw_board, draw_cart, draw_sweeper }
-import ./chalk { draw_shelter, draw_wanted_board }
+import ./sweeper { Paint, draw_board, draw_cart, draw_sweeper, draw_wanted_board }
 import ./cone { draw_aim, draw_cone, draw_falling_scoop, flavor_of }
 import ./preview { draw_depths, draw_ghost }
 import ./cream { draw_cream }
@@ -17,8 +16,7 @@ import ./town { draw_town }
 pub fn draw_scene(pen: Pen, scene: Scene, motion: Motion) {
   game = scene.game
   draw_town(pen, motion.day, motion.seconds)
-  draw_paving(pen, scene.square)
-  if scene.marked is some(line) { draw_shelter(pen, scene.square, line) }
+  draw_paving(pen, scene.square, scene.marked)
   draw_cone(pen, motion.lean, game.round, motion.regrown, motion.seconds)
   pen.at(Point { x: 360, y: 308 }, () => draw_cart(pen, game.boards.in_cart()))
   draw_cream(pen, scene.square, game.boards.standing, motion.depths, scene.tints)

@@ -65,6 +65,8 @@ pub fn draw_sweeper(pen: Pen, seconds: F64) {
   swish = 4.0 * (5.0 * seconds).sin()
   pen.oval("#2a1b3a38", 0, 1, 12, 4)
   pen.line("#23405e", 5, [(-4.0, -1.0), (0.0, -16.0), (4.0, -1.0)])
+  pen.box("#23405e", -10, -35, 20, 24, radius: 7)
+  pen.disc("#23405e", 0, -39, 8.5)
   pen.box("#ff8a2b", -8, -33, 16, 20, radius: 6)
   pen.box("#fffbd6", -8, -22, 16, 3)
   pen.disc("#e8b48c", 0, -39, 7)
@@ -77,4 +79,15 @@ pub fn draw_sweeper(pen: Pen, seconds: F64) {
     (swish - 16.0, 2.0),
     (swish - 29.0, 0.0),
   ])
+}
+
+// A row of studs, which can't be mistaken for a board that's already standing.
+pub fn draw_wanted_board(pen: Pen, square: Square, gap: Gap) {
+  (across, down) = if gap.is_level() { (15.0, 0.0) } else { (0.0, 11.0) }
+  pen.at(middle_of(square, gap), () => {
+    for stud in [-2.0, -1.0, 0.0, 1.0, 2.0] {
+      pen.disc("#6b4a00", stud * across, stud * down, 6)
+      pen.disc("#ffd23f", stud * across, stud * down, 4.5)
+    }
+  })
 }
