@@ -5,6 +5,7 @@ import ./help { Help }
 import ./hints { Hints }
 import ./keys
 import ./new_game { NewGame }
+import ./setup
 import ./stage { Stage }
 import ./turn { Turn }
 
@@ -21,6 +22,13 @@ view Page() {
       </button>
       <button class="small" on.click={@is_reading_help = true}>
         <Icon name={icons.book_open}/>"How to play"
+      </button>
+      <button class="small" on.click={setup.toggle_sound()}>
+        if setup.is_muted() {
+          <Icon name={icons.volume_x}/>"Unmute"
+        } else {
+          <Icon name={icons.volume_2}/>"Mute"
+        }
       </button>
     </header>
     <Stage/>

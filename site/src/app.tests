@@ -65,3 +65,11 @@ test "random presses break nothing" {
   tab.run_random_steps(40)
   expect tab.has_text(css("h1"), "The Great Cone Melts")
 }
+
+test "the sound stays off after a reload" {
+  tab = open_page()
+  tab.click("Mute")
+  tab.reload()
+  tab.click("Unmute")
+  expect tab.is_visible("Mute")
+}

@@ -3,14 +3,15 @@ import widgets/toasts
 import ./picture/color { Color }
 import ./picture/cone { flavor_of }
 import ./picture/motion { Drop, fall_time }
-import ./wording
 import ./rules/boards { Move }
 import ./rules/flow { Flow }
 import ./rules/game { Game, Tilt, leftmost_tilt, rightmost_tilt, scoop_size }
 import ./rules/grid { spot_count }
 import ./rules/rivals { best_tilts, sweeper_moves }
-import ./setup { Setup }
 import ./rules/square { Square }
+import ./setup { Setup }
+import ./sound
+import ./wording
 
 pub var chosen = setup.latest()
 pub var game = Game(@chosen.plaza.square())
@@ -50,7 +51,8 @@ pub fn aim(tilt: Tilt) {
 
 pub fn move_board(move: Move) {
   if @side_to_play != :sweeper { return }
-  @game.move_board(move) catch refusal { toasts.show(wording.excuse(refusal), duration: 3s) }
+  @game.move_board(move) catch refusal { return toasts.show(wording.excuse(refusal), duration: 3s) }
+  sound.knock()
 }
 
 pub fn take_back() {
@@ -92,6 +94,7 @@ fn sweep_as_rival() {
   if @chosen.rival == :sleepy { moves.truncate(1) }
   for move in moves {
     @game.move_board(move) catch _ { panic("the rival's move was refused") }
+    sound.knock()
     await sleep(700ms)
   }
 }
@@ -103,22 +106,33 @@ action drop_scoop() {
   outcome = @game.preview()
   @drop = :falling
   await sleep(fall_time)
-  @drop = :spreading
-  @shown[@game.tilt].cream += scoop_size(@game.round)
-  @tints[@game.tilt] = flavor_of(@game.round).color()
-  for flows in outcome.waves {
-    await sleep(min(90ms, 1600ms / outcome.waves.size))
-    for flow in flows { show_flow(flow) }
-  }
-
+  await show_spreading(outcome.waves)
+  if not wording.doomed_tables(@game.square, outcome).is_empty() { sound.groan() }
   await sleep(200ms)
   @drop = :draining
   @shown = outcome.after
+  if outcome.drained > 0 { sound.gurgle() }
   await sleep(400ms)
+  end_round()
+}
+
+fn end_round() {
   @game.drop_scoop()
   @drop = :waiting
-  if @chosen.rival != :friend and @game.winner() == @chosen.side { setup.record_win(@chosen) }
-  rival_turn()
+  winner = @game.winner() else return rival_turn()
+  sound.jingle()
+  if @chosen.rival != :friend and winner == @chosen.side { setup.record_win(@chosen) }
+}
+
+fn show_spreading(waves: List<List<Flow>>) {
+  sound.splat()
+  @drop = :spreading
+  @shown[@game.tilt].cream += scoop_size(@game.round)
+  @tints[@game.tilt] = flavor_of(@game.round).color()
+  for flows in waves {
+    await sleep(min(90ms, 1600ms / waves.size))
+    for flow in flows { show_flow(flow) }
+  }
 }
 
 fn show_flow(flow: Flow) {

@@ -11,14 +11,16 @@ Setup is Json
 
 pub fn Setup.is_person(self, side: Side) -> Bool { @rival == :friend or @side == side }
 
-data Memory { latest: Setup = Setup {}, wins: List<Setup> = [] }
+data Memory { latest: Setup = Setup {}, wins: List<Setup> = [], is_muted: Bool = false }
 Memory is Json
 
 live memory = storage.slot("great-cone", Memory {})
 
 pub fn latest() -> Setup { @memory.value.latest }
 pub fn has_won(setup: Setup) -> Bool { @memory.value.wins.has(setup) }
+pub fn is_muted() -> Bool { @memory.value.is_muted }
 
+pub fn toggle_sound() { @memory.change(it => it.is_muted = not it.is_muted) }
 pub fn remember(setup: Setup) { @memory.change(it => it.latest = setup) }
 
 pub fn record_win(setup: Setup) {

@@ -112,3 +112,11 @@ pub fn draw_falling_scoop(pen: Pen, lean: F64, landing: Point, round: Int, part:
     draw_scoop(pen, round, scoop_radius - 9.0 * part, 0)
   })
 }
+
+pub fn draw_splash(pen: Pen, landing: Point, round: Int, part: F64) {
+  for drop in 0..18 {
+    x = landing.x + 260.0 * (scatter(drop) - 0.5) * part
+    y = landing.y - (120.0 + 300.0 * scatter(drop + 40)) * part * (1.0 - part)
+    pen.disc(flavor_of(round).css, x, y, 15.0 * max(0.0, 0.95 - part))
+  }
+}

@@ -32,6 +32,7 @@ pub data Motion {
   day: F64 = 0,
   lean: F64 = 0,
   fallen: F64 = 0,
+  splashed: F64 = 0,
   regrown: F64 = 1,
   sweeper: Point = sweeper_post,
   depths: List<F64> = List.filled(spot_count, 0.0),
@@ -45,6 +46,7 @@ pub fn Motion.advance(edit self, scene: Scene, seconds: F64, is_still: Bool) {
   @day = between(@day, F64(scene.game.round) / F64(round_count), slow)
   @lean = between(@lean, F64(scene.game.tilt - upright), quick)
   @sweeper = @sweeper.toward(sweeper_goal(scene.game), slow)
+  @splashed = if scene.drop == :spreading { between(@splashed, 1, slow) } else { 0.0 }
   @regrown = if scene.drop == :waiting { between(@regrown, 1, slow) } else { 0.0 }
   fall = if is_still { 1.0 } else { 1000.0 * seconds / F64(fall_time.ms()) }
   @fallen = if scene.drop == :falling { min(@fallen + fall, 1.0) } else { 0.0 }

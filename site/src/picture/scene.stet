@@ -1,16 +1,16 @@
 // Puts the picture together, from the back to the front.
 import ../rules/boards { Move }
-import ./sweeper { Paint, draw_board, draw_cart, draw_sweeper, draw_wanted_board }
-import ./cone { draw_aim, draw_cone, draw_falling_scoop, flavor_of }
-import ./preview { draw_depths, draw_ghost }
-import ./cream { draw_cream }
-import ./motion { Motion, Scene }
 import ../rules/grid { Spot, spot_count }
 import ../rules/square { Square, table_number }
+import ./cone { draw_aim, draw_cone, draw_falling_scoop, draw_splash, flavor_of }
+import ./cream { draw_cream }
 import ./furniture { draw_planter, draw_table }
 import ./layout { Point, center_of }
+import ./motion { Motion, Scene }
 import ./paving { draw_paving, draw_stone_outline }
 import ./pen { Pen }
+import ./preview { draw_depths, draw_ghost }
+import ./sweeper { Paint, draw_board, draw_cart, draw_sweeper, draw_wanted_board }
 import ./town { draw_town }
 
 pub fn draw_scene(pen: Pen, scene: Scene, motion: Motion) {
@@ -32,10 +32,16 @@ pub fn draw_scene(pen: Pen, scene: Scene, motion: Motion) {
 
   draw_boards(pen, scene)
   draw_depths(pen, scene.square, scene.preview?.after else scene.square)
-  landing = center_of(scene.square, game.tilt)
-  if scene.preview is not none { draw_aim(pen, motion.lean, landing, motion.seconds) }
-  if scene.drop == :falling {
-    draw_falling_scoop(pen, motion.lean, landing, game.round, motion.fallen)
+  draw_flight(pen, scene, motion)
+}
+
+fn draw_flight(pen: Pen, scene: Scene, motion: Motion) {
+  (landing, round) = (center_of(scene.square, scene.game.tilt), scene.game.round)
+  match scene.drop {
+    :waiting if scene.preview is not none => draw_aim(pen, motion.lean, landing, motion.seconds)
+    :falling => draw_falling_scoop(pen, motion.lean, landing, round, motion.fallen)
+    :spreading => draw_splash(pen, landing, round, motion.splashed)
+    else => {}
   }
 }
 
