@@ -54,7 +54,8 @@ fn draw_layer(pen: Pen, blobs: [Blob], boards: [Gap]) {
     pen.oval(blob.color.css(), blob.center.x, blob.center.y, 40.0 * blob.size, 29.0 * blob.size)
   }
 
-  for gap in joined {
+  // Flavors mostly run in streams down the square, so the fades from side to side go on top.
+  for gap in joined.sorted_by(it => not it.is_level()) {
     draw_neck(pen, blobs[gap.first], blobs[gap.second], gap.is_level())
   }
 }
