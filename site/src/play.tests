@@ -6,7 +6,7 @@ with test_tabs
 fn pour_at(tab: BrowserTab, tilt: Int) {
   tab.type("Tilt", "{tilt}")
   tab.click("Lock the tilt")
-  wait(3s)
+  if tab.is_disabled("Let it drop") { wait(3s) }
   let_it_drop(tab)
 }
 
@@ -83,4 +83,20 @@ test "a choice is kept after a reload, but only if it was started" {
   tab.click("Cancel")
   tab.reload()
   expect tab.attribute(css(".tables li", text: "1"), "aria-label") == "Table 1 at A4, clean"
+}
+
+test "beating the page earns a star, for that rival and side alone" {
+  set_time_limit(120s)
+  tab = open_page()
+  begin(tab, ["Sleepy", "The cone"])
+  for tilt in [1, 1, 1, 9, 9, 9, 9] { pour_at(tab, tilt) }
+  expect tab.is_visible("You win!")
+  tab.click("Swap sides")
+  expect tab.is_visible("The cone is tilting…")
+  tab.click("New game")
+  expect tab.count(css(".won")) == 0
+  tab.click("The cone")
+  expect tab.count(css(".won")) == 1
+  tab.click("Sharp")
+  expect tab.count(css(".won")) == 0
 }
