@@ -10,12 +10,12 @@ pub data Flow { from: Spot, to: Spot } where are_neighbors(from, to)
 pub fn Flow.gap(self) -> Gap { gap_between(@from, @to) }
 
 // A board stands on the higher of its two stones.
-pub fn tops_board(from: Stone, to: Stone) -> Bool {
+fn tops_board(from: Stone, to: Stone) -> Bool {
   from.surface() > max(from.height, to.height) + board_height
 }
 
 // Cream is thick, so it needs a fall of two steps, and the last unit on a stone sticks there.
-pub fn can_flow(square: Square, boards: [Gap], from: Spot, to: Spot) -> Bool {
+fn can_flow(square: Square, boards: [Gap], from: Spot, to: Spot) -> Bool {
   require are_neighbors(from, to)
   claim if result {
     square[to].is_open() and square[to].surface() < square[from].surface()

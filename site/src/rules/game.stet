@@ -93,6 +93,8 @@ pub fn Game.drop_scoop(edit self) {
     @square == promised.after
       and @drained == old @drained + promised.drained
       and @round == old @round + 1
+      and @boards.standing == old @boards.standing
+      and @boards.at_start == @boards.standing
   } else {
     identical(self, old self)
   }

@@ -30,11 +30,12 @@ spec fn is_free_walk(square: Square, gaps: [Gap], walk: [Spot]) -> Bool {
   }
 }
 
+// Whether this walk leads from the cream to a table or a stone that the line claims to protect.
 spec fn gets_round(square: Square, line: Line, walk: [Spot]) -> Bool {
   walk.size > 0
     and is_threat(square, walk[0])
     and is_free_walk(square, line.gaps, walk)
-    and line.tables.has(walk[walk.size - 1])
+    and (line.tables.has(walk[walk.size - 1]) or line.shelters(walk[walk.size - 1]))
 }
 
 // The line along the edge of a shelter, or none if there's a threat inside it.
