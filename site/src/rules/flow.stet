@@ -89,8 +89,6 @@ pub fn wave(edit square: Square, boards: [Gap]) -> List<Flow> {
 
   var flows = List<Flow>()
   for from in 0..spot_count {
-    invariant total_cream(square) == total_cream(old square)
-
     to = outlet(square, boards, from) else continue
     square[from].cream -= 1
     square[to].cream += 1

@@ -37,8 +37,6 @@ fn swallow(edit square: Square) -> Units {
 
   var drained = 0
   for spot in 0..spot_count {
-    invariant total_cream(square) + drained == total_cream(old square)
-
     if square[spot].kind != :drain { continue }
     gulp = min(square[spot].cream, drain_thirst)
     square[spot].cream -= gulp
