@@ -45,3 +45,13 @@ fn draw_fallen_chair(pen: Pen, side: F64) {
   pen.line("#553a52", 2.5, [(36.0 * side, -2.0), (23.0 * side, 2.0)])
   pen.line("#553a52", 2.5, [(30.0 * side, 0.0), (28.0 * side, -9.0), (22.0 * side, -7.0)])
 }
+
+// A swirl in the cream shows where a drain lies under it.
+pub fn draw_swirl(pen: Pen) {
+  spiral = List.filled_by(36, step => {
+    (radius, angle) = (0.7 * F64(step), 0.4 * F64(step))
+    (radius * angle.cos(), 0.6 * radius * angle.sin() - 6.0)
+  })
+
+  pen.line("#4a234480", 2.5, spiral)
+}

@@ -4,7 +4,7 @@ import ../rules/grid { Spot, spot_count }
 import ../rules/square { Square, table_number }
 import ./cone { draw_aim, draw_cone, draw_falling_scoop, draw_splash, flavor_of }
 import ./cream { draw_cream }
-import ./furniture { draw_planter, draw_table }
+import ./furniture { draw_planter, draw_swirl, draw_table }
 import ./layout { Point, center_of }
 import ./motion { Motion, Scene }
 import ./paving { draw_paving, draw_stone_outline }
@@ -77,6 +77,7 @@ fn draw_furniture(pen: Pen, square: Square, spot: Spot) {
     :planter => pen.at(center, () => draw_planter(pen, spot))
     :cafe_table =>
       pen.at(center, () => draw_table(pen, table_number(square, spot), stone.cream == 0))
+    :drain if stone.cream > 0 => pen.at(center, () => draw_swirl(pen))
     :paving | :drain => {}
   }
 }
