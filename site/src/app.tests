@@ -73,3 +73,10 @@ test "the sound stays off after a reload" {
   tab.click("Unmute")
   expect tab.is_visible("Mute")
 }
+
+test "a drain is bare again once it has swallowed" {
+  tab = open_page()
+  tab.click("Lock the tilt")
+  let_it_drop(tab)
+  expect ledger(tab) == ["12", "11", "1"] and color(tab, 480, 477) == "2e2c42"
+}

@@ -37,6 +37,10 @@ test "a line is only called complete once all its boards stand" {
   tab.click(css(".marked .small"))
   expect tab.has_text(css(".marked small"), "Complete.")
   expect cart(tab) == "0 moves left · 1 board in the cart"
+  let_it_drop(tab)
+  tab.click("Lock the tilt")
+  expect tab.texts(css(".marked small")) == ["Complete. But this scoop tops it!"]
+  expect forecast(tab).starts_with("This scoop tops 1 board")
 }
 
 test "a hint tells the cone where and when a line gives way, and aims there" {
@@ -44,4 +48,15 @@ test "a hint tells the cone where and when a line gives way, and aims there" {
   expect tab.texts(css(".marked small")) == ["4 to place. Pouring at B tops it at 1 pm."]
   tab.click(css(".marked .small"))
   expect tab.texts(css(".forecast b")) == ["12 units of strawberry on B1"]
+}
+
+test "choosing a hint gilds just the stones that it shelters" {
+  tab = open_page()
+  tab.type("Tilt", "1")
+  tab.click("Lock the tilt")
+  tab.click("Mark in gold")
+  (b7, e7) = (color(tab, 160, 722), color(tab, 400, 722))
+  tab.click("Mark in gold")
+  tab.click(css(".hint b", text: "3 boards seal tables 1, 5 and 7"))
+  expect color(tab, 160, 722) != b7 and color(tab, 400, 722) == e7
 }

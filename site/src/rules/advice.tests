@@ -2,16 +2,15 @@ import ./helpers { at, flat_square, gap }
 import ./plazas { Plaza }
 
 // Planters fill all but the top row, and a nook under B1 with a table in it.
-fn nook(step_up: Int) -> Game {
+fn nook() -> Game {
   var square: Square = flat_square()
   for spot in 11..88 { square[spot].kind = :planter }
   square[at("B2")].kind = :cafe_table
-  square[at("B2")].height = step_up
   Game(square)
 }
 
 test "the quickest siege pours right beside the board" {
-  [only] = suggestions(nook(0)) else panic("there's one line")
+  [only] = suggestions(nook()) else panic("there's one line")
   expect only.line.gaps == [gap("B1", "B2")]
 
   // With at most 3 on B1, the row holds no more than 3 + 3 + 2 + 1 of the first 12 units.
@@ -19,7 +18,7 @@ test "the quickest siege pours right beside the board" {
 }
 
 test "a tilt that's locked far away puts the siege off" {
-  var game = nook(0)
+  var game = nook()
   game.aim(9)
   game.lock_tilt()
   expect suggestions(game)[0].siege == Siege { tilt: 1, round: 1 }
@@ -42,4 +41,12 @@ test "a line that saves a table from this scoop comes before a wider bargain" {
 
 test "every square opens with three suggestions" {
   expect suggestions(Game(Plaza.all[each(0..3)].square())).size == 3
+}
+
+test "a siege reckons with the other boards, less the spares that the line would take" {
+  line = suggestions(nook())[0].line
+  spares = "A B C D E".words().list().map(column => gap("{column}7", "{column}8"))
+  expect once_built(line, spares[..4]) == line.gaps + spares[..4]
+  expect once_built(line, spares) == line.gaps + spares[1..]
+  expect once_built(line, line.gaps + spares[..4]) == line.gaps + spares[..4]
 }
