@@ -10,6 +10,8 @@ pub type Refusal = wrong_turn | no_room | no_board | cart_empty | out_of_moves
 pub type Boards { pub readonly standing: List<Gap>, pub readonly at_start: List<Gap> }
   claim @standing.size <= board_count and @at_start.size <= board_count
   claim newly_placed(@standing, @at_start) <= moves_per_round
+  // No two boards share a gap, so a gap is open once its board has been lifted.
+  claim @standing.all_distinct(gap => gap) and @at_start.all_distinct(gap => gap)
 
 fn newly_placed(standing: [Gap], at_start: [Gap]) -> Int {
   standing.count(gap => not at_start.has(gap))
@@ -23,9 +25,17 @@ pub fn Boards.moves_left(self) -> Int { moves_per_round - newly_placed(@standing
 // Where a board is carried from and to. At either end, none stands for the cart.
 pub data Move { from: Gap? = none, to: Gap? = none }
 
+// The move has taken the board that it names to the gap that it names, and touched no other.
+pub spec fn Move.leads(self, before: [Gap], after: [Gap]) -> Bool {
+  every gap: Gap {
+    after.has(gap) == (@to == gap or (before.has(gap) and @from != gap))
+  }
+}
+
 pub fn Boards.make(edit self, move: Move) {
   claim if fails { identical(self, old self) }
   claim @at_start == old @at_start
+  claim if succeeds { move.leads(old @standing, @standing) }
 
   var standing = copy @standing
   if move.from is some(from) {

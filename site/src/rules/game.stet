@@ -1,5 +1,5 @@
 // One afternoon. In each round the cone tilts, the sweeper moves boards, and a scoop drops.
-import ./boards { Boards, Move, Refusal }
+import ./boards { Boards, Move, Refusal, moves_per_round }
 import ./grid { spot_count }
 import ./spill { Spill, pour }
 import ./square { Square, Units, clean_count, fits_board, table_count, total_cream }
@@ -32,6 +32,8 @@ pub type Game {
   claim 0 <= @round <= round_count
   // Every unit of cream is on the square or counted down a drain.
   claim total_cream(@square) + @drained == dropped_before(@round)
+  // Boards only move in the sweeper's turn.
+  claim if @next_side == :cone { @boards.standing == @boards.at_start }
 
 // The sum of the scoops before this round.
 pub fn dropped_before(round: Int) -> Int { round * (round + 11) }
@@ -70,21 +72,44 @@ pub fn Game.preview(self) -> Spill { pour(@square, @boards.standing, @tilt, scoo
 
 pub fn Game.aim(edit self, tilt: Tilt) {
   claim @tilt == if old @turn() == some(:cone) { tilt } else { old @tilt }
+  claim identical(self, Game { ..old self, tilt: @tilt })
 
   if @turn() == :cone { @tilt = tilt }
 }
 
-pub fn Game.lock_tilt(edit self) { @next_side = :sweeper }
+pub fn Game.lock_tilt(edit self) {
+  claim @turn() == if old @turn() is none { none } else { some(Side.sweeper) }
+  claim identical(self, Game { ..old self, next_side: @next_side })
+
+  @next_side = :sweeper
+}
+
+// The cream, the drains' count, the tilt, the hour and the turn are all as they were.
+spec fn Game.differs_only_in_boards(self, before: Game) -> Bool {
+  @square == before.square
+    and @drained == before.drained
+    and @tilt == before.tilt
+    and @round == before.round
+    and @next_side == before.next_side
+    and @boards.at_start == before.boards.at_start
+}
 
 pub fn Game.move_board(edit self, move: Move) {
   claim if fails { identical(self, old self) } else { old @turn() == some(:sweeper) }
+  claim if succeeds { move.leads(old @boards.standing, @boards.standing) }
+  claim @differs_only_in_boards(old self)
 
   if @turn() != :sweeper { fail Refusal.wrong_turn }
   if move.to is some(gap) and not fits_board(@square, gap) { fail Refusal.no_room }
   @boards.make(move)
 }
 
-pub fn Game.put_boards_back(edit self) { @boards.put_back() }
+pub fn Game.put_boards_back(edit self) {
+  claim @boards.standing == old @boards.at_start and @boards.moves_left() == moves_per_round
+  claim @differs_only_in_boards(old self)
+
+  @boards.put_back()
+}
 
 // Ends the sweeper's turn, and with it the round.
 pub fn Game.drop_scoop(edit self) {
@@ -93,6 +118,8 @@ pub fn Game.drop_scoop(edit self) {
     @square == promised.after
       and @drained == old @drained + promised.drained
       and @round == old @round + 1
+      and @next_side == :cone
+      and @tilt == old @tilt
       and @boards.standing == old @boards.standing
       and @boards.at_start == @boards.standing
   } else {
