@@ -18,6 +18,12 @@ pub data Suggestion { line: Line, siege: Siege? }
 // Lines round a table that this scoop threatens come first, and then those with fewest boards a
 // table.
 pub fn suggestions(game: Game) -> List<Suggestion> {
+  claim every shown in result {
+    shown.line.is_complete(game.square)
+      and shown.line.seals(game.square)
+      and shown.line.gaps.size <= board_count
+  }
+
   lines = survey(game.square, game.boards.standing)
   var best = lines.filter(line => not lines.any(other => outdoes(other, line)))
 

@@ -1,6 +1,6 @@
 // A complete line of boards. Only this file can make one, and it proves that each one is complete,
 // so the search that proposes them doesn't have to be trusted.
-import ./game { leftmost_tilt, rightmost_tilt }
+import ./game { Tilt, leftmost_tilt, rightmost_tilt }
 import ./grid { Gap, Spot, are_neighbors, gap_between, spot_count }
 import ./square { Square, clean_tables, fits_board }
 
@@ -16,6 +16,9 @@ pub fn Line.missing(self, boards: [Gap]) -> List<Gap> { @gaps.filter(gap => not 
 // A line has to hold off the cream that's there, and any scoop that's still to come.
 pub fn is_threat(square: Square, spot: Spot) -> Bool {
   claim if square[spot].cream > 0 { result }
+  claim every tilt: Tilt {
+    if spot == tilt { result }
+  }
 
   square[spot].cream > 0 or leftmost_tilt <= spot <= rightmost_tilt
 }
@@ -38,12 +41,24 @@ spec fn gets_round(square: Square, line: Line, walk: [Spot]) -> Bool {
     and (line.tables.has(walk[walk.size - 1]) or line.shelters(walk[walk.size - 1]))
 }
 
+pub spec fn Line.is_complete(self, square: Square) -> Bool {
+  every walk: List<Spot> { not gets_round(square, self, walk) }
+}
+
+// The line is drawn on this square: it runs along the whole edge of stones that are out of harm's
+// way, and it names just the tables that stand on those.
+pub spec fn Line.seals(self, square: Square) -> Bool {
+  (every spot: Spot { not (@shelters(spot) and is_threat(square, spot)) })
+    and (every gap: Gap { @gaps.has(gap) == is_on_edge(square, @shelter, gap) })
+    and (every spot: Spot {
+      @tables.has(spot) == (@shelters(spot) and square[spot].is_table())
+    })
+}
+
 // The line along the edge of a shelter, or none if there's a threat inside it.
 pub fn line_around(square: Square, shelter: Shelter) -> Line? {
   claim (result is none) == any spot in 0..spot_count { shelter[spot] and is_threat(square, spot) }
-  claim if result is some(line) {
-    every walk: List<Spot> { not gets_round(square, line, walk) }
-  }
+  claim if result is some(line) { line.is_complete(square) and line.seals(square) }
 
   for spot in 0..spot_count {
     if shelter[spot] and is_threat(square, spot) { return none }

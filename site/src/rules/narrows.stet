@@ -85,6 +85,9 @@ fn Network.narrowest(self, square: Square, tables: [Spot]) -> Line? {
 
 // For each group of clean tables that the sweeper has the boards to wall off, its narrowest line.
 pub fn survey(square: Square, boards: [Gap]) -> List<Line> {
+  claim every line in result { line.is_complete(square) and line.seals(square) }
+  claim every line in result { line.gaps.size <= board_count }
+
   network = Network(square, boards)
   var lines = List<Line>()
   for spot in clean_tables(square) {

@@ -20,8 +20,14 @@ pub fn table_count(stones: [Stone]) -> Int { stones.count(stone => stone.is_tabl
 pub fn clean_count(stones: [Stone]) -> Int { stones.count(stone => stone.is_clean_table()) }
 
 pub fn clean_tables(square: Square) -> List<Spot> {
+  claim every spot: Spot { result.has(spot) == square[spot].is_clean_table() }
+
   var tables = List<Spot>()
   for spot in 0..spot_count {
+    invariant every other: Spot {
+      tables.has(other) == (other < spot and square[other].is_clean_table())
+    }
+
     if square[spot].is_clean_table() { tables.push(spot) }
   }
 
