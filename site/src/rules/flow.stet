@@ -44,6 +44,38 @@ pub spec fn keeps_stains(before: Square, after: Square) -> Bool {
   }
 }
 
+pub spec fn in_order(waves: [List<Flow>]) -> [Flow] { waves.flat_map(flows => flows) }
+
+// How deep a stone's cream is once these units have moved.
+pub spec fn depth_after(start: Square, flows: [Flow], spot: Spot) -> Int {
+  start[spot].cream + flows.count(flow => flow.to == spot) - flows.count(flow => flow.from == spot)
+}
+
+// Whether the cream that a unit leaves stands higher than a board in its way would.
+pub spec fn is_over_board(start: Square, earlier: [Flow], flow: Flow) -> Bool {
+  (from, to) = (start[flow.from], start[flow.to])
+  from.height + depth_after(start, earlier, flow.from) > max(from.height, to.height) + 3
+}
+
+// The rules as the help gives them, for a unit that moves after the earlier ones.
+pub spec fn is_lawful(start: Square, boards: [Gap], earlier: [Flow], flow: Flow) -> Bool {
+  (from, to) = (start[flow.from], start[flow.to])
+  depth = depth_after(start, earlier, flow.from)
+  depth > 1
+    and to.kind != :planter
+    and from.height + depth > to.height + depth_after(start, earlier, flow.to) + 1
+    and (not boards.has(flow.gap()) or is_over_board(start, earlier, flow))
+}
+
+pub spec fn are_lawful(start: Square, boards: [Gap], flows: [Flow]) -> Bool {
+  every i in 0..flows.size { is_lawful(start, boards, flows[..i], flows[i]) }
+}
+
+// These units account for every change from one square to the other.
+pub spec fn lead_to(start: Square, flows: [Flow], end: Square) -> Bool {
+  every spot: Spot { end[spot].cream == depth_after(start, flows, spot) }
+}
+
 // The lowest neighbor that a stone can spill to.
 fn outlet(square: Square, boards: [Gap], from: Spot) -> Spot? {
   claim (result is none) == is_resting(square, boards, from)
@@ -81,6 +113,7 @@ spec fn energy(stone: Stone) -> Int {
 pub fn wave(edit square: Square, boards: [Gap]) -> List<Flow> {
   claim total_cream(square) == total_cream(old square)
   claim keeps_stains(old square, square)
+  claim are_lawful(old square, boards, result) and lead_to(old square, result, square)
   claim every i in 1..result.size { result[i - 1].from < result[i].from }
   claim square.sum(energy) + result.size <= (old square).sum(energy)
   claim if result.is_empty() {
@@ -89,6 +122,9 @@ pub fn wave(edit square: Square, boards: [Gap]) -> List<Flow> {
 
   var flows = List<Flow>()
   for from in 0..spot_count {
+    invariant lead_to(old square, flows, square)
+    invariant are_lawful(old square, boards, flows)
+
     to = outlet(square, boards, from) else continue
     square[from].cream -= 1
     square[to].cream += 1
@@ -104,13 +140,31 @@ pub fn settle(edit square: Square, boards: [Gap]) -> List<List<Flow>> {
   claim total_cream(square) == total_cream(old square)
   claim keeps_stains(old square, square)
   claim every spot: Spot { is_resting(square, boards, spot) }
+  claim are_lawful(old square, boards, in_order(result))
+  claim lead_to(old square, in_order(result), square)
 
   var waves = List<List<Flow>>()
   loop {
+    invariant lead_to(old square, in_order(waves), square)
+    invariant are_lawful(old square, boards, in_order(waves))
     decreases square.sum(energy)
 
+    spec before = square
     flows = wave(edit square, boards)
+    proof stay_lawful(old square, before, boards, in_order(waves), flows)
     if flows.is_empty() { return waves }
     waves.push(flows)
+  }
+}
+
+proof fn stay_lawful(start: Square, middle: Square, boards: [Gap], first: [Flow], rest: [Flow]) {
+  require keeps_stains(start, middle) and lead_to(start, first, middle)
+  require are_lawful(start, boards, first) and are_lawful(middle, boards, rest)
+  claim are_lawful(start, boards, first + rest)
+
+  prove every i in 0..first.size { (first + rest)[..i] == first[..i] }
+  prove every i in 0..rest.size { is_lawful(start, boards, first + rest[..i], rest[i]) }
+  prove every i in first.size..first.size + rest.size {
+    (first + rest)[..i] == first + rest[..i - first.size]
   }
 }
