@@ -2,7 +2,9 @@
 import ./boards { Boards, Move, Refusal, moves_per_round }
 import ./grid { spot_count }
 import ./spill { Spill, pour }
-import ./square { Square, Units, clean_count, fits_board, table_count, total_cream }
+import ./square {
+  Square, Units, clean_count, fits_board, has_dry_planters, table_count, total_cream,
+}
 
 pub const round_count = 8
 
@@ -32,8 +34,14 @@ pub type Game {
   claim 0 <= @round <= round_count
   // Every unit of cream is on the square or counted down a drain.
   claim total_cream(@square) + @drained == dropped_before(@round)
+  // No cream gets onto a planter, from where it could run round the end of a line.
+  claim if has_open_landings(@square) { has_dry_planters(@square) }
   // Boards only move in the sweeper's turn.
   claim if @next_side == :cone { @boards.standing == @boards.at_start }
+
+pub spec fn has_open_landings(square: Square) -> Bool {
+  every tilt: Tilt { square[tilt].is_open() }
+}
 
 // The sum of the scoops before this round.
 pub fn dropped_before(round: Int) -> Int { round * (round + 11) }

@@ -1,8 +1,10 @@
 // A complete line of boards. Only this file can make one, and it proves that each one is complete,
 // so the search that proposes them doesn't have to be trusted.
-import ./game { Tilt, leftmost_tilt, rightmost_tilt }
+import ./flow { Flow, are_lawful, depth_after, in_order, is_over_board }
+import ./game { Game, Tilt, has_open_landings, scoop_size, leftmost_tilt, rightmost_tilt }
 import ./grid { Gap, Spot, are_neighbors, gap_between, spot_count }
-import ./square { Square, clean_tables, fits_board }
+import ./spill { Spill, with_scoop }
+import ./square { Square, clean_tables, fits_board, has_dry_planters }
 
 pub type Line { pub readonly gaps: List<Gap>, pub readonly tables: List<Spot>, shelter: Shelter }
 
@@ -81,6 +83,36 @@ fn edge_of(square: Square, shelter: Shelter) -> List<Gap> {
   claim every gap: Gap { result.has(gap) == is_on_edge(square, shelter, gap) }
 
   grid.all_gaps().filter(gap => is_on_edge(square, shelter, gap))
+}
+
+// Cream passes a built line only by rising over one of its boards, whatever other boards stand.
+// Until then the line seals each new square too, so this goes for any number of scoops.
+pub proof fn holds_until_topped(line: Line, game: Game, outcome: Spill) {
+  require has_open_landings(game.square) and line.seals(game.square)
+  require line.missing(game.boards.standing).is_empty()
+  require identical(outcome, game.preview())
+
+  spec landed = with_scoop(game.square, game.tilt, scoop_size(game.round))
+  spec flows = in_order(outcome.waves)
+  claim every i, flow in flows {
+    if line.gaps.has(flow.gap()) { is_over_board(landed, flows[..i], flow) }
+  }
+
+  claim if every gap in line.gaps { not outcome.crosses(gap) } {
+    line.seals(outcome.after) and every spot in line.tables { outcome.after[spot].is_clean_table() }
+  }
+
+  if every flow in flows { not line.gaps.has(flow.gap()) } {
+    stays_dry(landed, game.boards.standing, line, flows)
+  }
+}
+
+proof fn stays_dry(start: Square, boards: [Gap], line: Line, flows: [Flow]) {
+  require line.seals(start) and has_dry_planters(start) and are_lawful(start, boards, flows)
+  require every flow in flows { not line.gaps.has(flow.gap()) }
+  claim every flow in flows { not line.shelters(flow.to) }
+
+  if flows.size > 0 { stays_dry(start, boards, line, flows[..flows.size - 1]) }
 }
 
 proof fn stays_outside(square: Square, shelter: Shelter, gaps: [Gap], walk: [Spot]) {

@@ -1,7 +1,7 @@
 // All that one scoop does: it lands, it settles, and then the drains swallow.
 import ./flow { Flow, are_lawful, depth_after, in_order, settle }
 import ./grid { Gap, Spot, spot_count }
-import ./square { Square, Units, total_cream }
+import ./square { Square, Units, has_dry_planters, total_cream }
 
 pub const drain_thirst = 3
 
@@ -32,6 +32,7 @@ pub fn with_scoop(square: Square, landing: Spot, scoop: Units) -> Square {
 pub fn pour(square: Square, boards: [Gap], landing: Spot, scoop: Units) -> Spill {
   claim total_cream(result.after) + result.drained == total_cream(square) + scoop
   claim follows(square, result.after)
+  claim if has_dry_planters(square) and square[landing].is_open() { has_dry_planters(result.after) }
 
   // Cream only gets to a stone in the scoop or in the waves, and each unit of those keeps the
   // rules.

@@ -19,6 +19,10 @@ pub spec fn total_cream(stones: [Stone]) -> Int { stones.sum(stone => stone.crea
 pub fn table_count(stones: [Stone]) -> Int { stones.count(stone => stone.is_table()) }
 pub fn clean_count(stones: [Stone]) -> Int { stones.count(stone => stone.is_clean_table()) }
 
+pub spec fn has_dry_planters(square: Square) -> Bool {
+  every stone in square { stone.is_open() or stone.cream == 0 }
+}
+
 pub fn clean_tables(square: Square) -> List<Spot> {
   claim every spot: Spot { result.has(spot) == square[spot].is_clean_table() }
 
