@@ -2,7 +2,7 @@
 import ./boards { board_count }
 import ./game { Game, Tilt, leftmost_tilt, rightmost_tilt, round_count, scoop_size }
 import ./grid { Gap }
-import ./line { Line }
+import ./line { Line, need_boards }
 import ./narrows { survey }
 import ./rivals { spare_boards }
 import ./spill { pour }
@@ -22,6 +22,7 @@ pub fn suggestions(game: Game) -> List<Suggestion> {
     shown.line.is_complete(game.square)
       and shown.line.seals(game.square)
       and shown.line.gaps.size <= board_count
+      and need_boards(game.square, shown.line.tables, shown.line.gaps.size)
   }
 
   lines = survey(game.square, game.boards.standing)

@@ -53,10 +53,12 @@ pub fn Gap.name(self) -> Text { "{spot_name(@first)}–{spot_name(@second)}" }
 
 pub fn all_gaps() -> List<Gap> {
   claim every gap: Gap { result.has(gap) }
+  claim result.all_distinct(gap => gap)
 
   var gaps = List<Gap>()
   for first in 0..spot_count {
     invariant every gap: Gap { gap.first >= first or gaps.has(gap) }
+    invariant gaps.all_distinct(gap => gap) and every gap in gaps { gap.first < first }
 
     if neighbor(first, :right) is some(second) { gaps.push(Gap { first, second }) }
     if neighbor(first, :down) is some(second) { gaps.push(Gap { first, second }) }

@@ -6,7 +6,11 @@ import ./grid { Gap, Spot, are_neighbors, gap_between, spot_count }
 import ./spill { Spill, with_scoop }
 import ./square { Square, clean_tables, fits_board, has_dry_planters }
 
-pub type Line { pub readonly gaps: List<Gap>, pub readonly tables: List<Spot>, shelter: Shelter }
+pub type Line {
+  pub readonly gaps: List<Gap>,
+  pub readonly tables: List<Spot>,
+  pub readonly shelter: Shelter,
+}
 
 // For each stone, whether it's on the tables' side of a line.
 pub type Shelter = List<Bool> where it.size == spot_count
@@ -47,6 +51,28 @@ pub spec fn Line.is_complete(self, square: Square) -> Bool {
   every walk: List<Spot> { not gets_round(square, self, walk) }
 }
 
+// In a spec type, a walk can always be made one step longer.
+pub spec data Walk { spots: List<Spot> }
+
+pub spec fn Walk.brings_cream(self, square: Square, gaps: [Gap], spot: Int) -> Bool {
+  @spots.size > 0
+    and is_threat(square, @spots[0])
+    and is_free_walk(square, gaps, @spots)
+    and @spots[@spots.size - 1] == spot
+}
+
+// Whether there's a way from the cream to this stone that avoids these gaps.
+pub spec fn is_exposed(square: Square, gaps: [Gap], spot: Int) -> Bool {
+  any walk: Walk { walk.brings_cream(square, gaps, spot) }
+}
+
+// Fewer boards would leave one of these tables exposed, wherever they stood.
+pub spec fn need_boards(square: Square, tables: [Spot], count: Int) -> Bool {
+  every gaps: List<Gap> {
+    gaps.size >= count or any spot in tables { is_exposed(square, gaps, spot) }
+  }
+}
+
 // The line is drawn on this square: it runs along the whole edge of stones that are out of harm's
 // way, and it names just the tables that stand on those.
 pub spec fn Line.seals(self, square: Square) -> Bool {
@@ -61,6 +87,9 @@ pub spec fn Line.seals(self, square: Square) -> Bool {
 pub fn line_around(square: Square, shelter: Shelter) -> Line? {
   claim (result is none) == any spot in 0..spot_count { shelter[spot] and is_threat(square, spot) }
   claim if result is some(line) { line.is_complete(square) and line.seals(square) }
+  claim if result is some(line) {
+    line.shelter == shelter and line.gaps.all_distinct(gap => gap)
+  }
 
   for spot in 0..spot_count {
     if shelter[spot] and is_threat(square, spot) { return none }
@@ -75,7 +104,7 @@ pub fn line_around(square: Square, shelter: Shelter) -> Line? {
   found
 }
 
-fn is_on_edge(square: Square, shelter: Shelter, gap: Gap) -> Bool {
+pub fn is_on_edge(square: Square, shelter: Shelter, gap: Gap) -> Bool {
   shelter[gap.first] != shelter[gap.second] and fits_board(square, gap)
 }
 
