@@ -1,7 +1,10 @@
 // Lets tests name stones and gaps as a player would, and lay out small cases.
 import random
-import ./grid { Direction, Gap, Spot, columns, gap_between, neighbor, spot_count }
-import ./square { Kind, Square, Stone }
+import ./boards { Move }
+import ./game { Game }
+import ./grid { Direction, Gap, Spot, all_gaps, columns, gap_between, neighbor, spot_count }
+import ./plazas { Plaza }
+import ./square { Kind, Square, Stone, fits_board }
 
 pub fn at(name: Str) -> Spot { Int(name[1] - '1') * columns + Int(name[0] - 'A') }
 
@@ -40,4 +43,30 @@ pub fn rough_square(edit rng: random.Rng, wet_rows: Int) -> (Square, List<Gap>) 
   }
 
   (square, boards)
+}
+
+// One of the page's squares at the cone's turn, after up to this many rounds of careless play. Half
+// the boards go in the scoop's way, where they make a difference.
+pub fn game_in_progress(edit rng: random.Rng, rounds: Int) -> Game {
+  var game = Game(Plaza.all[rng.below(3)].square())
+  anywhere = all_gaps().filter(way => fits_board(game.square, way))
+  for _ in 0..rounds {
+    var next = copy game
+    next.aim(1 + rng.below(9))
+    next.lock_tilt()
+    for _ in 0..2 {
+      (standing, outcome) = (copy next.boards.standing, next.preview())
+      free = anywhere.filter(way => not standing.has(way))
+      in_the_way = free.filter(way => outcome.crosses(way))
+      choices = if in_the_way.is_empty() or rng.below(2) == 0 { free } else { in_the_way }
+      from = if standing.size == 5 { some(standing[rng.below(5)]) } else { none }
+      next.move_board(Move { from, to: choices[rng.below(choices.size)] })
+    }
+
+    next.drop_scoop()
+    if next.winner() is not none { break }
+    game = next
+  }
+
+  game
 }

@@ -29,6 +29,17 @@ test "once cream is behind the hedge, the gates are no longer enough" {
   expect survey(square, []).map(found => (found.tables.size, found.gaps.size)) == [(1, 4), (1, 4)]
 }
 
+test "a line stays narrow where the search has to go back along an earlier way out" {
+  var square: Square = flat_square()
+  for spot in 11..88 { square[spot].kind = :planter }
+  for name in "D2 E2 A3 B3 C3 D3 E3 A4 B4 C4 E4 A5 C5 D5 E5".words() {
+    square[at(name)].kind = :paving
+  }
+
+  square[at("B5")].kind = :cafe_table
+  expect survey(square, []).map(found => found.gaps) == [[gap("C3", "D3"), gap("C5", "D5")]]
+}
+
 // The tables that a flood of any depth would miss, if it could top no board.
 fn dry_tables(square: Square, walls: [Gap]) -> List<Spot> {
   var is_wet = List.filled_by(88, spot => square[spot].cream > 0 or 1 <= spot <= 9)
@@ -80,4 +91,61 @@ test "no board or pair of boards walls off tables that the survey needs more for
         or lines.any(found => found.gaps.size <= used and dry.all(spot => found.tables.has(spot)))
     }
   }
+}
+
+// Tries to add one more route from this stone to the cream. It may turn an earlier route aside.
+fn add_route(square: Square, from: Int, edit taken: Set<(Int, Int)>, edit seen: Set<Int>) -> Bool {
+  if square[from].cream > 0 or 1 <= from <= 9 { return true }
+  seen.add(from)
+  for (across, down) in [(0, -1), (-1, 0), (1, 0), (0, 1)] {
+    (x, y) = (from % 11 + across, from / 11 + down)
+    to = y * 11 + x
+    if not (0 <= x < 11 and 0 <= y < 8) or square[to].kind == :planter { continue }
+    if seen.has(to) or taken.has((from, to)) { continue }
+    if not add_route(square, to, edit taken, edit seen) { continue }
+    if taken.has((to, from)) { taken.swap_remove((to, from)) } else { taken.add((from, to)) }
+    return true
+  }
+
+  false
+}
+
+// A wall needs a board for each route that shares no gap with another, and no more than that. This
+// counts up to six such routes, with none of the real code.
+fn boards_needed(square: Square, tables: [Spot]) -> Int {
+  var taken = Set<(Int, Int)>()
+  for routes in 0..6 {
+    var seen = Set<Int>()
+    if not tables.any(spot => add_route(square, spot, edit taken, edit seen)) { return routes }
+  }
+
+  6
+}
+
+fn expect_a_line_for_every_group(square: Square, boards: [Gap]) {
+  lines = survey(square, boards)
+  var groups: List<List<Spot>> = [[]]
+  for table in clean_tables(square) {
+    for smaller in copy groups {
+      group = smaller + [table]
+      needed = boards_needed(square, group)
+      offered = lines.filter(found => group.all(spot => found.tables.has(spot)))
+      expect (offered.map(found => Int(found.gaps.size)).min() else 6) == needed
+      if needed <= 5 { groups.push(group) }
+    }
+  }
+}
+
+test "every group of tables that five boards can wall off has its narrowest line" (seed: u32) {
+  set_time_limit(120s)
+  var rng = random.new(seed)
+  (square, boards) = helpers.rough_square(edit rng, wet_rows: 3)
+  expect_a_line_for_every_group(square, boards)
+}
+
+test "no group of tables is missed during a game" (seed: u32) {
+  set_time_limit(120s)
+  var rng = random.new(seed)
+  game = helpers.game_in_progress(edit rng, rounds: seed % 8)
+  expect_a_line_for_every_group(game.square, game.boards.standing)
 }
