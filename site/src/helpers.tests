@@ -1,5 +1,8 @@
 // Steps that the page tests share. Points are in the picture's own units, 960 across.
 import test_tabs { BrowserTab, css, open_tab, wait }
+import ./picture/layout { middle_of }
+import ./rules/helpers { gap }
+import ./rules/plazas { Plaza }
 
 // Opens a game for two people, so that a test can play both sides.
 pub fn open_page() -> BrowserTab {
@@ -25,6 +28,12 @@ pub fn click_at(tab: BrowserTab, x: F64, y: F64) {
   point(tab, x, y)
   tab.pointer_down()
   tab.pointer_up()
+}
+
+// Clicks between two stones, such as "B4" and "C4".
+pub fn click_gap(tab: BrowserTab, plaza: Plaza, a: Str, b: Str) {
+  middle = middle_of(plaza.square(), gap(a, b))
+  click_at(tab, middle.x, middle.y)
 }
 
 // The color there once the picture has caught up, as in "ff9dbb".

@@ -1,11 +1,20 @@
 // The list of the narrowest places, and which of them is marked on the square.
 import ./play
 import ./rules/advice { Suggestion, suggestions }
+import ./rules/game { Game, upright }
 import ./rules/grid { Gap, Spot }
 import ./rules/rivals { moves_to_build }
 import ./wording { line_name, line_weakness }
 
-live listed = if play.game.winner() is none { suggestions(play.game) } else { List<Suggestion>() }
+// The hints don't depend on a tilt until it's locked, so they aren't worked out again during a
+// drag.
+live position = with_cone_upright(play.game)
+live listed = if @position.winner() is none { suggestions(@position) } else { List<Suggestion>() }
+
+fn with_cone_upright(take game: Game) -> Game {
+  game.aim(upright)
+  game
+}
 
 // A line is known by its tables, since its gaps may shift as boards are moved.
 var picked = List<Spot>()

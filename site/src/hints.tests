@@ -1,5 +1,5 @@
-import test_tabs { css }
-import ./helpers { cart, color, forecast, let_it_drop, open_page }
+import test_tabs { BrowserTab, css }
+import ./helpers { begin, cart, click_gap, color, forecast, let_it_drop, open_page }
 
 with test_tabs
 
@@ -59,4 +59,53 @@ test "choosing a hint gilds just the stones that it shelters" {
   tab.click("Mark in gold")
   tab.click(css(".hint b", text: "3 boards seal tables 1, 5 and 7"))
   expect color(tab, 160, 722) != b7 and color(tab, 400, 722) == e7
+}
+
+// By 3 pm on Pistachio Steps, all five boards stand. The one that can best be spared is E4–E5 with
+// the cone on D1, and I5–J5 with it on B1 or C1.
+fn page_with_an_empty_cart() -> BrowserTab {
+  tab = open_page()
+  begin(tab, ["Pistachio Steps"])
+  for (tilt, stones) in [(4, "E4 E5 I5 J5"), (9, "E7 E8 C1 D1"), (6, "H7 H8 E7 E8 G1 H1")] {
+    tab.type("Tilt", "{tilt}")
+    tab.click("Lock the tilt")
+    for pair in stones.words().list().chunks(2) { click_gap(tab, :steps, pair[0], pair[1]) }
+    let_it_drop(tab)
+  }
+
+  tab
+}
+
+test "with an empty cart, the cone's hints stay as they were when it aims" {
+  set_time_limit(120s)
+  tab = page_with_an_empty_cart()
+  tab.type("Tilt", "3")
+  hints = tab.texts(css(".hint small"))
+  expect hints[0] == "1 to place. Pouring at C tops it at 6 pm."
+  tab.click(css(".hint:first-child .small"))
+  expect tab.value("Tilt") == "2" and tab.texts(css(".hint small")) == hints
+}
+
+test "a line that's built from an empty cart holds until the hour that its hint gave" {
+  set_time_limit(120s)
+  tab = page_with_an_empty_cart()
+  tab.type("Tilt", "1")
+  tab.click("Lock the tilt")
+  expect cart(tab) == "2 moves left · 0 boards in the cart"
+  expect tab.texts(css(".marked .plain > *"))
+    == ["1 board seals table 6", "A8–B8", "1 to place. Pouring at C tops it at 6 pm."]
+  tab.click(css(".marked button", text: "Build"))
+  expect cart(tab) == "1 move left · 0 boards in the cart"
+  expect tab.texts(css(".marked small")) == ["Complete. Pouring at C tops it at 6 pm."]
+  for _ in 3..6 {
+    let_it_drop(tab)
+    tab.type("Tilt", "2")
+    tab.click("Lock the tilt")
+  }
+
+  table = css(".tables li", text: "6")
+  expect tab.has_text(css(".day h2"), "It’s 6 pm")
+  expect tab.attribute(table, "aria-label") == "Table 6 at A8, threatened"
+  let_it_drop(tab)
+  expect tab.attribute(table, "aria-label") == "Table 6 at A8, spoiled"
 }

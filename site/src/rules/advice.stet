@@ -36,8 +36,29 @@ pub fn suggestions(game: Game) -> List<Suggestion> {
   })
 
   best.truncate(most_shown)
-  spares = spare_boards(game)
-  best.map(line => Suggestion { line, siege: quickest_siege(game, line, once_built(line, spares)) })
+  is_cart_short = best.any(line => line.missing(game.boards.standing).size > game.boards.in_cart())
+  plans = plans_for(game, is_cart_short)
+  best.map(line => Suggestion { line, siege: quickest_siege(game, line, plans) })
+}
+
+// A tilt that the cone could keep to, and the spare boards once this round's tilt is locked.
+type Plan { tilt: Tilt, spares: List<Gap> }
+
+// Which board would be missed least depends on where this round's scoop lands. That's slow to work
+// out, and only matters if a line needs more boards than the cart has.
+fn plans_for(game: Game, is_cart_short: Bool) -> List<Plan> {
+  var plans = List<Plan>(), spares = copy game.boards.standing
+  for tilt in leftmost_tilt..=rightmost_tilt {
+    if is_cart_short and (plans.is_empty() or game.turn() == :cone) {
+      var aimed = copy game
+      aimed.aim(tilt)
+      spares = spare_boards(aimed)
+    }
+
+    plans.push(Plan { tilt, spares })
+  }
+
+  plans
 }
 
 // The boards that stand once a line is built, with the first of the spares moved to it if need be.
@@ -52,13 +73,14 @@ fn outdoes(line: Line, other: Line) -> Bool {
     and other.tables.all(spot => line.tables.has(spot))
 }
 
-fn quickest_siege(game: Game, line: Line, boards: [Gap]) -> Siege? {
+fn quickest_siege(game: Game, line: Line, plans: [Plan]) -> Siege? {
   var quickest: Siege? = none
-  for tilt in leftmost_tilt..=rightmost_tilt {
+  for plan in plans {
+    boards = once_built(line, plan.spares)
     var square: Square = copy game.square
     for round in game.round..(quickest?.round else round_count) {
       is_locked = round == game.round and game.turn() == :sweeper
-      landing = if is_locked { game.tilt } else { tilt }
+      landing = if is_locked { game.tilt } else { plan.tilt }
       outcome = pour(square, boards, landing, scoop_size(round))
       if line.gaps.any(gap => outcome.crosses(gap)) {
         quickest = Siege { tilt: landing, round }

@@ -1,5 +1,8 @@
-import ./helpers { at, flat_square, gap }
+import random
+import ./boards { Move }
+import ./helpers { at, flat_square, game_in_progress, gap }
 import ./plazas { Plaza }
+import ./rivals { moves_to_build }
 
 // Planters fill all but the top row, and a nook under B1 with a table in it.
 fn nook() -> Game {
@@ -49,4 +52,88 @@ test "a siege reckons with the other boards, less the spares that the line would
   expect once_built(line, spares[..4]) == line.gaps + spares[..4]
   expect once_built(line, spares) == line.gaps + spares[1..]
   expect once_built(line, line.gaps + spares[..4]) == line.gaps + spares[..4]
+}
+
+// Presses Build. If the round's moves run out, the rest of the line is stood by hand.
+fn boards_after_building(game: Game, line: Line) -> List<Gap> {
+  var built = copy game
+  for move in moves_to_build(game, line.gaps) { built.move_board(move) }
+  left = line.missing(built.boards.standing)
+  expect left.size <= max(0, line.missing(game.boards.standing).size - game.boards.moves_left())
+
+  var boards = built.boards.standing + left
+  for spare in spare_boards(game) {
+    if boards.size > 5 and not line.gaps.has(spare) { boards.retain(board => board != spare) }
+  }
+
+  boards
+}
+
+// The round in which cream first gets behind a line, if the cone takes this tilt as soon as it may
+// and keeps to it. Sunset is round 8.
+fn round_of_breach(game: Game, line: Line, tilt: Tilt) -> Int {
+  var locked = copy game
+  locked.aim(tilt)
+  locked.lock_tilt()
+  boards = boards_after_building(locked, line)
+  var square: Square = copy game.square
+  for round in game.round..8 {
+    landing = if round == game.round { locked.tilt } else { tilt }
+    outcome = pour(square, boards, landing, 12 + 2 * round)
+    if outcome.waves.flatten().any(flow => line.shelters(flow.to)) { return round }
+    square = outcome.after
+  }
+
+  8
+}
+
+fn expect_true_hints(game: Game) {
+  hints = suggestions(game)
+  expect hints.is_empty() == survey(game.square, game.boards.standing).is_empty()
+  for hint in hints {
+    rounds = List.filled_by(9, index => round_of_breach(game, hint.line, index + 1))
+    expect rounds.min() == (hint.siege?.round else 8)
+    if hint.siege is some(siege) { expect rounds[siege.tilt - 1] == siege.round }
+  }
+}
+
+test "a built line gives way when its hint says, and no steady pour tops it sooner" (seed: u32) {
+  set_time_limit(120s)
+  var rng = random.new(seed)
+  var game = game_in_progress(edit rng, rounds: seed % 8)
+  game.aim(1 + rng.below(9))
+  if rng.below(2) == 0 { game.lock_tilt() }
+  expect_true_hints(game)
+
+  // The hints have to be true partway through the sweeper's turn too.
+  first = suggestions(game).first() else return
+  move = moves_to_build(game, first.line.gaps).first() else return
+  game.move_board(move)
+  expect_true_hints(game)
+}
+
+// The cart is empty. With the cone on the right, Build takes H5–H6, and otherwise F1–F2.
+fn game_with_a_doubtful_spare() -> Game {
+  var game = Game(Plaza.steps.square())
+  for (tilt, first, second) in [
+    (9, gap("H5", "H6"), Move { to: gap("H5", "I5") }),
+    (6, gap("F1", "F2"), Move { to: gap("E7", "E8") }),
+    (3, gap("C1", "D1"), Move { from: gap("H5", "I5"), to: gap("E1", "E2") }),
+  ] {
+    game.aim(tilt)
+    game.lock_tilt()
+    game.move_board(Move { to: first })
+    game.move_board(second)
+    game.drop_scoop()
+  }
+
+  game
+}
+
+test "a hint for the cone reckons with the spare that Build will take once it has aimed" {
+  var game = game_with_a_doubtful_spare()
+  before = suggestions(game)
+  game.aim(each(1..=9))
+  expect_true_hints(game)
+  expect suggestions(game) == before
 }
