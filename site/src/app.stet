@@ -5,9 +5,12 @@ import ./help { Help }
 import ./hints { Hints }
 import ./keys
 import ./new_game { NewGame }
+import ./picture/pen { Nobody, Onlooker }
 import ./setup
 import ./stage { Stage }
 import ./turn { Turn }
+
+with Onlooker = Nobody {}
 
 view Page() {
   var is_choosing = false

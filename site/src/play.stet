@@ -21,6 +21,8 @@ pub var drop = Drop.waiting
 pub var shown: Square = @chosen.plaza.square()
 pub var tints = List.filled(spot_count, Color(0xffffff))
 
+tested claim if @drop == :waiting { @shown == @game.square }
+
 pub live preview = if @game.winner() is none { some(@game.preview()) } else { none }
 
 // The side that the person at the page can play right now.

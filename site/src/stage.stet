@@ -1,7 +1,7 @@
 // The canvas, and the loop that paints it.
 import browser
 import ./picture/layout { picture_height, picture_width }
-import ./picture/pen { Pen }
+import ./picture/pen { Pen, end_frame }
 import ./picture/scene { draw_scene }
 import ./hand
 import ./hints
@@ -57,6 +57,7 @@ fn paint(canvas: HTMLCanvasElement) {
     last_frame = now
     fit(canvas, pen)
     draw_scene(pen, @scene, motion)
+    end_frame()
   }
 }
 

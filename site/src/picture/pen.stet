@@ -3,6 +3,22 @@ import browser
 import math { tau }
 import ./layout { Point }
 
+pub data Word { text: Text, place: Point }
+
+// A canvas keeps only pixels, so this is how a test reads what's written on it, and where.
+pub port Onlooker {
+  see(frame: List<Word>)
+}
+
+pub data Nobody {}
+
+pub Nobody is Onlooker {
+  fn see(self, _frame: List<Word>) {}
+}
+
+// These go to the onlooker a frame at a time, since each call is slow in a test.
+var written = List<Word>()
+
 pub type Pen { pub context: CanvasRenderingContext2D }
 
 pub fn Pen.box(self, color: Str, x: F64, y: F64, width: F64, height: F64, radius: F64 = 0.0) {
@@ -53,6 +69,14 @@ pub fn Pen.words(self, color: Str, text: Str, x: F64, y: F64, size: Int) {
   @context.text_align = :center
   @context.text_baseline = :middle
   @context.fill_text(text, x, y)
+  placing = @context.get_transform()
+  place = Point { x: x + placing.e / placing.a, y: y + placing.f / placing.d }
+  pen.written.push(Word { text, place })
+}
+
+pub fn end_frame() {
+  Onlooker.see(@written)
+  @written.clear()
 }
 
 // Draws with this point as the origin, and then undoes any change to the pen.
