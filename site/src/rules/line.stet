@@ -39,18 +39,6 @@ spec fn is_free_walk(square: Square, gaps: [Gap], walk: [Spot]) -> Bool {
   }
 }
 
-// Whether this walk leads from the cream to a table or a stone that the line claims to protect.
-spec fn gets_round(square: Square, line: Line, walk: [Spot]) -> Bool {
-  walk.size > 0
-    and is_threat(square, walk[0])
-    and is_free_walk(square, line.gaps, walk)
-    and (line.tables.has(walk[walk.size - 1]) or line.shelters(walk[walk.size - 1]))
-}
-
-pub spec fn Line.is_complete(self, square: Square) -> Bool {
-  every walk: List<Spot> { not gets_round(square, self, walk) }
-}
-
 // In a spec type, a walk can always be made one step longer.
 pub spec data Walk { spots: List<Spot> }
 
@@ -64,6 +52,13 @@ pub spec fn Walk.brings_cream(self, square: Square, gaps: [Gap], spot: Int) -> B
 // Whether there's a way from the cream to this stone that avoids these gaps.
 pub spec fn is_exposed(square: Square, gaps: [Gap], spot: Int) -> Bool {
   any walk: Walk { walk.brings_cream(square, gaps, spot) }
+}
+
+// No walk leads from the cream to a table or a stone that the line claims to protect.
+pub spec fn Line.is_complete(self, square: Square) -> Bool {
+  every spot: Spot {
+    if @tables.has(spot) or @shelters(spot) { not is_exposed(square, @gaps, spot) }
+  }
 }
 
 // Fewer boards would leave one of these tables exposed, wherever they stood.
@@ -97,8 +92,12 @@ pub fn line_around(square: Square, shelter: Shelter) -> Line? {
 
   tables = clean_tables(square).filter(spot => shelter[spot])
   found = Line { gaps: edge_of(square, shelter), tables, shelter }
-  prove every walk: List<Spot> { not gets_round(square, found, walk) } by {
-    stays_outside(square, shelter, found.gaps, walk)
+  prove every walk: Walk {
+    every spot: Spot {
+      not (shelter[spot] and walk.brings_cream(square, found.gaps, spot))
+    }
+  } by {
+    stays_outside(square, shelter, found.gaps, walk.spots)
   }
 
   found
