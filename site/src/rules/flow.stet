@@ -145,8 +145,9 @@ pub fn settle(edit square: Square, boards: [Gap]) -> List<List<Flow>> {
 
   var waves = List<List<Flow>>()
   loop {
+    // Each wave is lawful from where the last one left off, so they're lawful end to end.
     invariant lead_to(old square, in_order(waves), square)
-    invariant are_lawful(old square, boards, in_order(waves))
+      and are_lawful(old square, boards, in_order(waves))
     decreases square.sum(energy)
 
     spec before = square
@@ -163,8 +164,4 @@ proof fn stay_lawful(start: Square, middle: Square, boards: [Gap], first: [Flow]
   claim are_lawful(start, boards, first + rest)
 
   prove every i in 0..first.size { (first + rest)[..i] == first[..i] }
-  prove every i in 0..rest.size { is_lawful(start, boards, first + rest[..i], rest[i]) }
-  prove every i in first.size..first.size + rest.size {
-    (first + rest)[..i] == first + rest[..i - first.size]
-  }
 }

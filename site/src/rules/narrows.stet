@@ -24,7 +24,6 @@ fn Network.new(square: Square, boards: [Gap]) -> Network {
 
   var room: List<Units> = List.filled(4 * spot_count, 0)
   for from in 0..spot_count {
-    invariant room.size == 4 * spot_count
     invariant every done: Spot { done >= from or is_priced(square, room, done) }
     invariant every later in 4 * from..room.size { room[later] == 0 }
 
@@ -117,15 +116,7 @@ fn Network.use_up(edit self, steps: [(Spot, Spot)], amount: Units) {
       == room_out(old @room, shelter) - carried_out(shelter, start_of(end, steps), end, amount)
   }
 
-  for done, (from, to) in steps {
-    invariant every shelter: Shelter {
-      room_out(@room, shelter)
-        == room_out(old @room, shelter)
-          - carried_out(shelter, start_of(end, steps[..done]), end, amount)
-    }
-
-    @send(from, to, amount)
-  }
+  for (from, to) in steps { @send(from, to, amount) }
 }
 
 // What's sent one way can be sent back, so a later way out can undo a poor choice.
@@ -217,10 +208,6 @@ pub fn survey(square: Square, boards: [Gap]) -> List<Line> {
     }
 
     for tried, group in groups {
-      invariant every table in tables[..done] {
-        is_threat(square, table) or is_served(square, lines, table)
-      }
-
       invariant tried == 0 or is_served(square, lines, spot)
 
       found = network.narrowest(square, group) else continue

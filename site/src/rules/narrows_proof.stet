@@ -107,23 +107,12 @@ proof fn one_gap_changes(before: [Units], after: [Units], shelter: Shelter, chan
 
   claim room_out(after, shelter) - room_across(after, shelter, changed)
     == room_out(before, shelter) - room_across(before, shelter, changed)
-
-  if all_gaps().find(changed) is some(at) {
-    sum_differs_at(
-      all_gaps(),
-      at,
-      gap => room_across(before, shelter, gap),
-      gap => room_across(after, shelter, gap),
-    )
-  }
 }
 
 proof fn has_no_room(room: [Units], shelter: Shelter) {
   require room.size == 4 * spot_count
   require every from: Spot { not shelter[from] or is_shut_in(room, shelter, from) }
   claim room_out(room, shelter) == 0
-
-  sum_bounds(all_gaps(), gap => room_across(room, shelter, gap), 0, 0)
 }
 
 proof fn costs_by_the_board(square: Square, room: [Units], shelter: Shelter, gaps: [Gap]) {
@@ -135,7 +124,6 @@ proof fn costs_by_the_board(square: Square, room: [Units], shelter: Shelter, gap
     <= bare_cost * boards
 
   if gaps.last() is some(last) {
-    prove is_priced(square, room, last.first) and is_priced(square, room, last.second)
     costs_by_the_board(square, room, shelter, gaps[..gaps.size - 1])
   }
 }

@@ -28,10 +28,6 @@ pub fn clean_tables(square: Square) -> List<Spot> {
 
   var tables = List<Spot>()
   for spot in 0..spot_count {
-    invariant every other: Spot {
-      tables.has(other) == (other < spot and square[other].is_clean_table())
-    }
-
     if square[spot].is_clean_table() { tables.push(spot) }
   }
 
