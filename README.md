@@ -26,6 +26,10 @@ a round. One unit spoils a table for good, so the cone wins as soon as a fifth t
 each once it's built. The sweeper can *Build* one, and the cone can *Aim* at it. A complete line
 leaves no way round, but cream can still go over it.
 
+A hint's hour supposes that the whole line stands before this round's scoop, made up from the
+spares that *Build* would take, and that no board moves afterward. So the hour can change for a line
+that takes several rounds to build, and it's given even if the cone would have won by then.
+
 The arrow keys tilt the cone or pick a stone, W, A, S and D stand or lift a board on that stone's
 sides, E ends a turn and Z takes it back. The browser remembers your last choices and your wins,
 but a reload starts the game afresh.
@@ -38,27 +42,51 @@ and none covers the drawing (site/src/picture) or the controls (site/src).
 **Every unit of cream is on the square or counted down a drain.**
 - Proved: in every state of a game, the cream on the stones and the drains' count add up to the
   scoops that have dropped. Only a drain swallows, and it takes three units, or all if there's less.
+  Tilting, locking the tilt, moving a board and taking moves back leave the cream where it was.
 
 **Spills settle in a fixed order, and match the preview.**
-- Proved: a drop leaves exactly the square and the drains' count that the preview gave. In each
-  wave, stones spill in reading order, at most once each. The neighbor that's picked is a lowest one
-  that the stone can spill to. Settling always ends, and only when nothing more can move.
-- Only tested, against a separate model on random squares: when cream can spill, that ties go down,
-  left, right and then up, and that the waves that are acted out lead to the previewed square.
+- Proved: a drop leaves exactly the square and the drains' count that the preview gave. A stone's
+  cream changes only by the scoop, the preview's waves and its drain. Each unit in those waves falls
+  at least two steps to a neighbor that's no planter, leaves a unit behind, and passes a board only
+  from above it. In each wave, stones spill in reading order, at most once each. The neighbor that's
+  picked is a lowest one that the stone can spill to. Settling always ends, and only when nothing
+  more can move.
+- Only tested, against a separate model on random squares: that cream spills whenever those rules
+  let it, and that ties go down, left, right and then up.
+- Only tested, on the page: that the square being drawn is the game's own whenever no scoop is
+  dropping, which every page test checks after each event. That the canvas's numbers give each
+  stone's depth and its preview, through a whole game in each square. That cream is painted on just
+  the paving and drains that have it, at the end of one game.
 
 **A line that's suggested as complete really separates the cream from its tables.**
-- Proved: every walk to one of a line's tables or gold stones, from a stone that has cream or that
-  a scoop can land on, meets a planter or one of the line's gaps. Only one function makes a line.
-- Only tested: that cream passes a built line only by topping it, that a line needs all its boards,
-  that no line of one or two boards is missed, and the hour at which a line gives way.
+- Proved, of every suggested line on the game's own square: every walk to one of its tables or gold
+  stones, from a stone that has cream or that a scoop can land on, meets a planter or one of its
+  gaps. Its tables are just those on its gold stones.
+- Proved: once a line is built, those stones stay dry until cream rises over one of its boards,
+  whatever other boards stand and however many scoops drop. This supposes that no scoop can land on
+  a planter, which is tested for the three squares.
+
+**The page finds the narrowest places to wall off or overwhelm.**
+- Proved: a suggested line has at most five boards, and no fewer could wall off its tables, wherever
+  they stood. The search finds a narrowest line for each table that five boards can wall off.
+- Only tested, against a separate model on random squares and games: that the search ends, and finds
+  one for each such group of tables too. Which three lines are listed is tested by examples.
+- Only tested: a hint's tilt and hour, by building its line and pouring at every tilt in random
+  games, and once on the page with an empty cart.
+- Checked on every call: the search never sends more through a gap than it has room for.
 
 **The sweeper wins by keeping half the tables clean until sunset.**
 - Proved: the sweeper wins exactly then, and the cone exactly when fewer than half are clean. No
-  drop cleans a table. At most five boards stand, and at most two are new since the round began.
-- Only tested: which board a move takes, and that either side can beat the page in each square.
+  drop cleans a table. At most five boards stand, no two in one gap, and at most two are new since
+  the round began. The tilt only changes in the cone's turn, and the boards in the sweeper's. A move
+  shifts just the board that it names, and *Take back* restores the boards as the round began.
+- Only tested: that a fair move is accepted, which spare board *Build* takes, and that either side
+  can beat the page in each square.
 
 Page tests play by mouse, touch and keyboard, and read back the forecast, the hints, the totals and
-some of the canvas's pixels. No test reads the numbers on the canvas, or listens to the sounds.
+some of the canvas's pixels. They get the canvas's words and their places from the pen that writes
+them (`Onlooker` in site/src/picture/pen.stet), so they wouldn't notice a number that was painted
+over or too faint to read. No test listens to the sounds.
 
 ## Stet's parts
 
