@@ -35,6 +35,16 @@ test "a click stands a board that saves a table, and another lifts it" {
   expect cart(tab) == "2 moves left · 5 boards in the cart" and color(tab, 200, 535) != board
 }
 
+test "a click near the end of a board lifts it too" {
+  tab = sweeper_turn()
+
+  // The board at E1–E2 runs from 361 to 439.
+  click_at(tab, 400, 388)
+  expect cart(tab) == "1 move left · 4 boards in the cart"
+  click_at(tab, 432, 384)
+  expect cart(tab) == "2 moves left · 5 boards in the cart"
+}
+
 test "topped boards turn red, a third move is refused, and the moves can be taken back" {
   tab = sweeper_turn()
   click_at(tab, 200, 361)
