@@ -1,5 +1,5 @@
 import test_tabs { BrowserTab, css, wait }
-import ./helpers { cart, click_at, color, forecast, let_it_drop, open_page, point }
+import ./helpers { cart, click_at, color, color_now, forecast, let_it_drop, open_page, point }
 
 with test_tabs
 
@@ -43,6 +43,31 @@ test "a click near the end of a board lifts it too" {
   expect cart(tab) == "1 move left · 4 boards in the cart"
   click_at(tab, 432, 384)
   expect cart(tab) == "2 moves left · 5 boards in the cart"
+}
+
+test "a click lifts a board from wherever its stripes are painted" {
+  set_time_limit(120s)
+  tab = sweeper_turn()
+  tab.click("Mark in gold")
+
+  // These are the middles of J5–J6, which runs across, and of J5–K5, which runs down.
+  (x, y) = [(800.0, 624.0), (840.0, 593.0)][each(0..2)]
+  click_at(tab, x, y)
+  var striped = List<(F64, F64)>()
+  wait(1s)
+  for across in [-44.0, -36.0, -26.0, 0.0, 26.0, 36.0, 44.0] {
+    for down in [-36.0, -29.0, -9.0, 1.0, 23.0, 30.0] {
+      is_striped = color_now(tab, x + across, y + down) is "0e8f7e" | "fffdf5"
+      if is_striped { striped.push((x + across, y + down)) }
+    }
+  }
+
+  expect striped.size >= 4
+  for (stripe_x, stripe_y) in striped {
+    click_at(tab, stripe_x, stripe_y)
+    expect cart(tab) == "2 moves left · 5 boards in the cart"
+    click_at(tab, x, y)
+  }
 }
 
 test "topped boards turn red, a third move is refused, and the moves can be taken back" {

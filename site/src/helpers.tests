@@ -39,6 +39,10 @@ pub fn click_gap(tab: BrowserTab, plaza: Plaza, a: Str, b: Str) {
 // The color there once the picture has caught up, as in "ff9dbb".
 pub fn color(tab: BrowserTab, x: F64, y: F64) -> Text {
   wait(1s)
+  color_now(tab, x, y)
+}
+
+pub fn color_now(tab: BrowserTab, x: F64, y: F64) -> Text {
   found = tab.color_at(css("canvas"), x * scale(tab), y * scale(tab))
   "{found.r.hex(2)}{found.g.hex(2)}{found.b.hex(2)}"
 }
