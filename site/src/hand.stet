@@ -26,10 +26,14 @@ fn point_of(event: PointerEvent) -> Point {
   Point { x: event.x * scale, y: event.y * scale }
 }
 
+fn gap_under(event: PointerEvent) -> Gap? {
+  gap_near(play.game.square, play.game.boards.standing, point_of(event))
+}
+
 pub fn press(event: PointerEvent) {
   if event.button != 0 or @gesture is not none { return }
   side = play.side_to_play else return
-  grip: Grip = match gap_near(play.game.square, point_of(event)) {
+  grip: Grip = match gap_under(event) {
     _ if side == :cone => :cone
     some(gap) if play.game.boards.standing.has(gap) => :board(gap)
     else => :new_board
@@ -42,7 +46,7 @@ pub fn press(event: PointerEvent) {
 pub fn slide(event: PointerEvent) {
   if @gesture is some(held) and held.pointer != event.id { return }
   if @gesture?.grip == :cone { play.aim(tilt_near(point_of(event))) }
-  if play.side_to_play == :sweeper { @cursor = gap_near(play.game.square, point_of(event)) }
+  if play.side_to_play == :sweeper { @cursor = gap_under(event) }
 }
 
 pub fn release(event: PointerEvent) {

@@ -55,7 +55,7 @@ test "a click lifts a board from wherever its stripes are painted" {
   click_at(tab, x, y)
   var striped = List<(F64, F64)>()
   wait(1s)
-  for across in [-44.0, -36.0, -26.0, 0.0, 26.0, 36.0, 44.0] {
+  for across in [-44.0, -36.0, -26.0, -3.0, 3.0, 26.0, 36.0, 44.0] {
     for down in [-36.0, -29.0, -9.0, 1.0, 23.0, 30.0] {
       is_striped = color_now(tab, x + across, y + down) is "0e8f7e" | "fffdf5"
       if is_striped { striped.push((x + across, y + down)) }

@@ -38,9 +38,43 @@ pub fn middle_of(square: Square, gap: Gap) -> Point {
   center_of(square, gap.first).toward(center_of(square, gap.second), 0.5)
 }
 
-// The nearest gap that takes a board, if there's one within half a stone.
-pub fn gap_near(square: Square, point: Point) -> Gap? {
-  gaps = all_gaps().filter(gap => fits_board(square, gap))
-  nearest = try gaps.min_by(gap => middle_of(square, gap).distance(point))
-  if middle_of(square, nearest).distance(point) <= stone_width / 2.0 { nearest } else { none }
+// A standing board's size inside its rim, and how far above its gap it's drawn.
+pub data Plank { length: F64, width: F64, rise: F64 }
+
+pub const plank_rim = 2.0
+
+pub fn plank_in(gap: Gap) -> Plank {
+  if gap.is_level() {
+    Plank { length: 78, width: 14, rise: 4 }
+  } else {
+    Plank { length: 56, width: 10, rise: 3 }
+  }
+}
+
+// How far a point is outside a strip that lies along a gap.
+fn distance_to_strip(point: Point, gap: Gap, middle: Point, length: F64, width: F64) -> F64 {
+  (across, down) = ((point.x - middle.x).abs(), (point.y - middle.y).abs())
+  (along, aside) = if gap.is_level() { (across, down) } else { (down, across) }
+  max(0.0, along - length / 2.0).hypot(max(0.0, aside - width / 2.0))
+}
+
+fn is_on_board(square: Square, gap: Gap, point: Point) -> Bool {
+  (plank, foot) = (plank_in(gap), middle_of(square, gap))
+  middle = Point { ..foot, y: foot.y - plank.rise }
+  distance_to_strip(point, gap, middle, plank.length, plank.width) <= plank_rim
+}
+
+fn distance_to_joint(square: Square, gap: Gap, point: Point) -> F64 {
+  length = if gap.is_level() { stone_width } else { stone_depth }
+  distance_to_strip(point, gap, middle_of(square, gap), length, 0)
+}
+
+// The topmost board that's drawn at this point. Failing that, it's the gap with the nearest joint,
+// of those that take a board and have their middles within half a stone.
+pub fn gap_near(square: Square, boards: [Gap], point: Point) -> Gap? {
+  if boards.last_where(gap => is_on_board(square, gap, point)) is some(board) { return board }
+  all_gaps()
+    .filter(gap => fits_board(square, gap))
+    .filter(gap => middle_of(square, gap).distance(point) <= stone_width / 2.0)
+    .min_by(gap => distance_to_joint(square, gap, point))
 }

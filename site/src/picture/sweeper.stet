@@ -3,7 +3,7 @@ import browser
 import math
 import ../rules/grid { Gap }
 import ../rules/square { Square }
-import ./layout { Point, middle_of }
+import ./layout { Point, middle_of, plank_in, plank_rim }
 import ./pen { Pen }
 
 pub table Paint | stripe: Str | opacity: F64 {
@@ -15,30 +15,29 @@ pub table Paint | stripe: Str | opacity: F64 {
 }
 
 pub fn draw_board(pen: Pen, square: Square, gap: Gap, paint: Paint) {
+  plank = plank_in(gap)
   pen.at(middle_of(square, gap), () => {
     pen.context.global_alpha = paint.opacity
     if gap.is_level() {
       for x in [-29.0, 29.0] {
         pen.line("#2d2438", 4, [(x - 4.0, 9.0), (x, 0.0), (x + 4.0, 9.0)])
       }
-
-      pen.context.translate(0, -4)
-      draw_plank(pen, paint, 78, 14)
     } else {
       for y in [-19.0, 22.0] {
         pen.line("#2d2438", 4, [(-9.0, y), (0.0, y - 7.0), (9.0, y)])
       }
-
-      pen.context.translate(0, -3)
-      pen.context.rotate(math.pi / 2.0)
-      draw_plank(pen, paint, 56, 10)
     }
+
+    pen.context.translate(0, -plank.rise)
+    if not gap.is_level() { pen.context.rotate(math.pi / 2.0) }
+    draw_plank(pen, paint, plank.length, plank.width)
   })
 }
 
 fn draw_plank(pen: Pen, paint: Paint, length: F64, width: F64) {
   (left, top) = (-length / 2.0, -width / 2.0)
-  pen.box("#2d2438", left - 2.0, top - 2.0, length + 4.0, width + 4.0, radius: 3)
+  rims = 2.0 * plank_rim
+  pen.box("#2d2438", left - plank_rim, top - plank_rim, length + rims, width + rims, radius: 3)
   pen.box(paint.stripe, left, top, length, width)
   for part in [0.06, 0.28, 0.6, 0.82] {
     (x, run) = (left + length * part, length * 0.1)
