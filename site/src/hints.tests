@@ -61,6 +61,19 @@ test "choosing a hint gilds just the stones that it shelters" {
   expect color(tab, 160, 722) != b7 and color(tab, 400, 722) == e7
 }
 
+test "a line that can't be finished in this round is begun where the scoop runs" {
+  tab = open_page()
+  begin(tab, ["Mango Market"])
+  tab.type("Tilt", "9")
+  tab.click("Lock the tilt")
+  let_it_drop(tab)
+  tab.click("Lock the tilt")
+  expect tab.texts(css(".marked .sr-only")) == ["A4–B4, I4–I5, I5–J5, F7–F8"]
+  expect forecast(tab) == "This scoop spoils table 4."
+  tab.click(css(".marked button", text: "Build 2"))
+  expect forecast(tab).starts_with("This scoop spoils no table.")
+}
+
 // By 3 pm on Pistachio Steps, all five boards stand. The one that can best be spared is E4–E5 with
 // the cone on D1, and I5–J5 with it on B1 or C1.
 fn page_with_an_empty_cart() -> BrowserTab {
