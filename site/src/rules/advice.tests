@@ -2,7 +2,7 @@ import random
 import ./boards { Move }
 import ./helpers { at, flat_square, game_in_progress, gap }
 import ./plazas { Plaza }
-import ./rivals { moves_to_build }
+import ./rivals { moves_to_build, sweeper_moves }
 
 // Planters fill all but the top row, and a nook under B1 with a table in it.
 fn nook() -> Game {
@@ -110,6 +110,58 @@ test "a built line gives way when its hint says, and no steady pour tops it soon
   move = moves_to_build(game, first.line.gaps).first() else return
   game.move_board(move)
   expect_true_hints(game)
+}
+
+// The game at the sweeper's turn, in which a board may have been moved already.
+fn sweeper_to_move(seed: u32) -> Game {
+  var rng = random.new(seed)
+  var game = game_in_progress(edit rng, rounds: seed % 8)
+  game.aim(1 + rng.below(9))
+  game.lock_tilt()
+  if rng.below(3) == 0 and sweeper_moves(game).first() is some(move) { game.move_board(move) }
+  game
+}
+
+// Every way that a player could spend the round's moves on a line, with the spares that Build uses.
+fn built_by_hand(game: Game, line: Line, spares: [Gap]) -> List<Game> {
+  spare = spares.first_where(board => game.boards.standing.has(board) and not line.gaps.has(board))
+  var ways = List<Game>()
+  for to in line.missing(game.boards.standing) {
+    var next = copy game
+    next.move_board(Move {
+      from: if game.boards.in_cart() > 0 { none } else { spare },
+      to,
+    }) catch _ {
+      continue
+    }
+
+    ways.append(built_by_hand(next, line, spares))
+  }
+
+  if ways.is_empty() { [game] } else { ways }
+}
+
+fn tables_lost(game: Game, line: Line) -> Int {
+  after = game.preview().after
+  line.tables.count(spot => after[spot].cream > 0)
+}
+
+fn keeps_dry(game: Game, line: Line) -> Bool {
+  not game.preview().waves.flatten().any(flow => line.shelters(flow.to))
+}
+
+test "Build saves as much from this scoop as any way of beginning the line by hand" (seed: u32) {
+  set_time_limit(120s)
+  game = sweeper_to_move(seed)
+  for hint in suggestions(game) {
+    line = hint.line
+    var built = copy game
+    for move in moves_to_build(game, line.gaps) { built.move_board(move) }
+    ways = built_by_hand(game, line, spare_boards(game))
+    expect ways.any(way => way.boards.standing.all(board => built.boards.standing.has(board)))
+    expect tables_lost(built, line) == ways.map(way => tables_lost(way, line)).min()
+    expect keeps_dry(built, line) == ways.any(way => keeps_dry(way, line))
+  }
 }
 
 // The cart is empty. With the cone on the right, Build takes H5–H6, and otherwise F1–F2.
