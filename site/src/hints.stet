@@ -2,7 +2,8 @@
 import ./play
 import ./rules/advice { Suggestion, suggestions }
 import ./rules/game { Game, upright }
-import ./rules/grid { Gap, Spot }
+import ./rules/grid { Spot }
+import ./rules/line { Line }
 import ./rules/rivals { moves_to_build }
 import ./wording { line_name, line_weakness }
 
@@ -52,7 +53,7 @@ view Hint(suggestion: Suggestion) {
       <small>{line_weakness(play.game, suggestion)}</small>
     </button>
     if play.side_to_play == :sweeper {
-      <Build gaps={line.gaps}/>
+      <Build line={line}/>
     } else if play.side_to_play == :cone and suggestion.siege is some(siege) {
       <button class="small" on.click={play.aim(siege.tilt)}>"Aim"</button>
     }
@@ -60,9 +61,9 @@ view Hint(suggestion: Suggestion) {
 }
 
 // The button says so if there aren't the moves to finish the line in this round.
-view Build(gaps: [Gap]) {
-  live moves = moves_to_build(play.game, gaps)
-  live missing = gaps.count(gap => not play.game.boards.standing.has(gap))
+view Build(line: Line) {
+  live moves = moves_to_build(play.game, line)
+  live missing = line.missing(play.game.boards.standing).size
 
   <button
     class="small"

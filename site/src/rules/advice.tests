@@ -57,7 +57,7 @@ test "a siege reckons with the other boards, less the spares that the line would
 // Presses Build. If the round's moves run out, the rest of the line is stood by hand.
 fn boards_after_building(game: Game, line: Line) -> List<Gap> {
   var built = copy game
-  for move in moves_to_build(game, line.gaps) { built.move_board(move) }
+  for move in moves_to_build(game, line) { built.move_board(move) }
   left = line.missing(built.boards.standing)
   expect left.size <= max(0, line.missing(game.boards.standing).size - game.boards.moves_left())
 
@@ -107,7 +107,7 @@ test "a built line gives way when its hint says, and no steady pour tops it soon
 
   // The hints have to be true partway through the sweeper's turn too.
   first = suggestions(game).first() else return
-  move = moves_to_build(game, first.line.gaps).first() else return
+  move = moves_to_build(game, first.line).first() else return
   game.move_board(move)
   expect_true_hints(game)
 }
@@ -156,7 +156,7 @@ test "Build saves as much from this scoop as any way of beginning the line by ha
   for hint in suggestions(game) {
     line = hint.line
     var built = copy game
-    for move in moves_to_build(game, line.gaps) { built.move_board(move) }
+    for move in moves_to_build(game, line) { built.move_board(move) }
     ways = built_by_hand(game, line, spare_boards(game))
     expect ways.any(way => way.boards.standing.all(board => built.boards.standing.has(board)))
     expect tables_lost(built, line) == ways.map(way => tables_lost(way, line)).min()

@@ -2,6 +2,7 @@
 import ./boards { Move }
 import ./game { Game, Tilt, leftmost_tilt, rightmost_tilt, round_count, scoop_size }
 import ./grid { Gap }
+import ./line { Line }
 import ./narrows { survey }
 import ./spill { pour }
 import ./square { Square, clean_count }
@@ -53,9 +54,30 @@ fn fill(edit game: Game, gaps: [Gap], spares: [Gap]) -> List<Move> {
   moves
 }
 
-pub fn moves_to_build(game: Game, gaps: [Gap]) -> List<Move> {
-  var trial = copy game
-  fill(edit trial, gaps, spare_boards(game))
+// How many of a line's tables this scoop spoils, and how many units it sends across the line.
+fn harm_to(line: Line, game: Game) -> (Int, Int) {
+  outcome = game.preview()
+  crossings = outcome.waves.sum(flows => flows.count(flow => line.gaps.has(flow.gap())))
+  (line.tables.count(spot => outcome.after[spot].cream > 0), crossings)
+}
+
+// The round's two moves may not finish a line, so they go where this scoop then harms it least.
+pub fn moves_to_build(game: Game, line: Line) -> List<Move> {
+  (missing, spares) = (line.missing(game.boards.standing), spare_boards(game))
+  var best = List<Move>(), least_harm = (Int.max_value(), 0)
+  for i, first in missing {
+    for second in missing[i..] {
+      var trial = copy game
+      moves = fill(edit trial, [first, second] + line.gaps, spares)
+      harm = harm_to(line, trial)
+      if harm < least_harm {
+        best = moves
+        least_harm = harm
+      }
+    }
+  }
+
+  best
 }
 
 // Each complete line is worth trying, and so is each gap by which this scoop reaches dry stone.
