@@ -74,6 +74,24 @@ test "a line that can't be finished in this round is begun where the scoop runs"
   expect forecast(tab).starts_with("This scoop spoils no table.")
 }
 
+test "a double click on Build builds that line, and no other" {
+  set_time_limit(120s)
+  tab = open_page()
+  for tilt in [1, 7] {
+    tab.type("Tilt", "{tilt}")
+    tab.click("Lock the tilt")
+    tab.click(css(".marked .small"))
+    let_it_drop(tab)
+  }
+
+  tab.click("Lock the tilt")
+  before = tab.texts(css(".hint b"))
+  expect tab.has_text(css(".hint:last-child small"), "2 to place.")
+  tab.double_click(css(".hint:last-child .small"))
+  expect tab.texts(css(".hint:last-child .small")) == ["Built"]
+  expect tab.texts(css(".hint b")) == before
+}
+
 // By 3 pm on Pistachio Steps, all five boards stand. The one that can best be spared is E4–E5 with
 // the cone on D1, and I5–J5 with it on B1 or C1.
 fn page_with_an_empty_cart() -> BrowserTab {
