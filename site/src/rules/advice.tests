@@ -1,5 +1,6 @@
 import random
 import ./boards { Move }
+import ./grid { Spot }
 import ./helpers { at, flat_square, game_in_progress, gap }
 import ./plazas { Plaza }
 import ./rivals { moves_to_build, sweeper_moves }
@@ -161,6 +162,19 @@ test "Build saves as much from this scoop as any way of beginning the line by ha
     expect ways.any(way => way.boards.standing.all(board => built.boards.standing.has(board)))
     expect tables_lost(built, line) == ways.map(way => tables_lost(way, line)).min()
     expect keeps_dry(built, line) == ways.any(way => keeps_dry(way, line))
+  }
+}
+
+fn tables_listed(game: Game) -> List<List<Spot>> { suggestions(game).map(hint => hint.line.tables) }
+
+test "the hints keep their rows when one of them is built" (seed: u32) {
+  set_time_limit(120s)
+  game = sweeper_to_move(seed)
+  hints = suggestions(game)
+  for hint in hints {
+    var built = copy game
+    for move in moves_to_build(game, hint.line) { built.move_board(move) }
+    expect tables_listed(built) == hints.map(it => it.line.tables)
   }
 }
 
