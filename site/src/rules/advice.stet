@@ -28,11 +28,12 @@ pub fn suggestions(game: Game) -> List<Suggestion> {
   lines = survey(game.square, game.boards.standing)
   var best = lines.filter(line => not lines.any(other => outdoes(other, line)))
 
-  // This goes by the boards as the round began, so that the list holds still while a line is built.
+  // The list has to hold still while a line is built. So this goes by the boards as the round
+  // began, and a tie by the tables, since the survey's own order changes with the boards.
   after = pour(game.square, game.boards.at_start, game.tilt, scoop_size(game.round)).after
   best.sort_by(line => {
     is_urgent = game.turn() == :sweeper and line.tables.any(spot => after[spot].cream > 0)
-    (not is_urgent, 1000 * line.gaps.size / line.tables.size, line.gaps.size)
+    (not is_urgent, 1000 * line.gaps.size / line.tables.size, line.gaps.size, line.tables)
   })
 
   best.truncate(most_shown)
