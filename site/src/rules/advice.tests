@@ -47,6 +47,24 @@ test "every square opens with three suggestions" {
   expect suggestions(Game(Plaza.all[each(0..3)].square())).size == 3
 }
 
+fn after_pouring(plaza: Plaza, tilts: [Tilt]) -> Game {
+  var game = Game(plaza.square())
+  for tilt in tilts {
+    game.aim(tilt)
+    game.lock_tilt()
+    game.drop_scoop()
+  }
+
+  game
+}
+
+test "before the last scoop, the hints are lines that two moves can finish" {
+  game = after_pouring(:steps, [1, 1, 1, 1, 1, 1, 1])
+  expect game.winner() is none
+  expect suggestions(game).map(hint => hint.line.gaps)
+    == [[gap("G7", "G8"), gap("G8", "H8")], [gap("J7", "J8"), gap("I8", "J8")]]
+}
+
 test "a siege reckons with the other boards, less the spares that the line would take" {
   line = suggestions(nook())[0].line
   spares = "A B C D E".words().list().map(column => gap("{column}7", "{column}8"))
