@@ -25,6 +25,11 @@ pub fn suggestions(game: Game) -> List<Suggestion> {
       and need_boards(game.square, shown.line.tables, shown.line.gaps.size)
   }
 
+  // The sweeper has the moves to finish each one by sunset.
+  claim every shown in result {
+    shown.line.missing(game.boards.at_start).size <= 2 * (round_count - game.round)
+  }
+
   lines = survey(game.square, game.boards.standing)
   var best = lines.filter(line => not lines.any(other => outdoes(other, line)))
 
