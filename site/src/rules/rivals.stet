@@ -68,7 +68,7 @@ pub fn moves_to_build(game: Game, line: Line) -> List<Move> {
   for i, first in missing {
     for second in missing[i..] {
       var trial = copy game
-      moves = fill(edit trial, [first, second] + line.gaps, spares)
+      moves = fill(edit trial, [first, second] + copy line.gaps, spares)
       harm = harm_to(line, trial)
       if harm < least_harm {
         best = moves
