@@ -22,10 +22,11 @@ There are eight rounds, and the scoops grow from 12 units to 26.
 Cream runs to lower neighbors, a board holds back three units, and each drain swallows up to three
 a round. One unit spoils a table for good, so the cone wins as soon as a fifth table is spoiled.
 
-*Narrowest places* lists up to three complete lines of boards, and how soon a steady pour would top
-each once it's built. The sweeper can *Build* one, and the cone can *Aim* at it. A complete line
-leaves no way round, but cream can still go over it. If the round's moves won't finish a line,
-*Build* stands the boards that keep this scoop from the most of its tables.
+*Narrowest places* lists up to three complete lines of boards that can be finished by sunset, and how
+soon a steady pour would top each once it's built. The sweeper can *Build* one, and the cone can
+*Aim* at it. A complete line leaves no way round, but cream can still go over it. If the round's
+moves won't finish a line, *Build* stands the boards that keep this scoop from the most of its
+tables.
 
 A hint's hour supposes that the whole line stands before this round's scoop, made up from the
 spares that *Build* would take, and that no board moves afterward. So the hour can change for a line

@@ -31,7 +31,9 @@ pub view Hints() {
       <h2>"Narrowest places"</h2>
       <label><input type="checkbox" role="switch" checked={edit @is_marking}/>"Mark in gold"</label>
     </header>
-    if @listed.is_empty() { <p>"No table can be walled off with five boards."</p> }
+    if @listed.is_empty() {
+      <p>"There’s no time to finish any of the narrowest lines."</p>
+    }
     <ul tabindex="-1">
       for i, suggestion in @listed key i { <Hint suggestion={suggestion}/> }
     </ul>

@@ -1,5 +1,5 @@
 // The lines that the page suggests: for the sweeper to wall off, and for the cone to overwhelm.
-import ./boards { board_count }
+import ./boards { board_count, moves_per_round }
 import ./game { Game, Tilt, leftmost_tilt, rightmost_tilt, round_count, scoop_size }
 import ./grid { Gap }
 import ./line { Line, need_boards }
@@ -15,36 +15,51 @@ pub data Siege { tilt: Tilt, round: Int }
 
 pub data Suggestion { line: Line, siege: Siege? }
 
-// Lines round a table that this scoop threatens come first, and then those with fewest boards a
-// table.
+// The line is complete, none is narrower, and the sweeper has the moves to finish it by sunset.
+spec fn is_sound(game: Game, line: Line) -> Bool {
+  line.is_complete(game.square)
+    and line.seals(game.square)
+    and line.gaps.size <= board_count
+    and need_boards(game.square, line.tables, line.gaps.size)
+    and line.missing(game.boards.at_start).size <= 2 * (round_count - game.round)
+}
+
 pub fn suggestions(game: Game) -> List<Suggestion> {
-  claim every shown in result {
-    shown.line.is_complete(game.square)
-      and shown.line.seals(game.square)
-      and shown.line.gaps.size <= board_count
-      and need_boards(game.square, shown.line.tables, shown.line.gaps.size)
-  }
+  claim every shown in result { is_sound(game, shown.line) }
 
-  // The sweeper has the moves to finish each one by sunset.
-  claim every shown in result {
-    shown.line.missing(game.boards.at_start).size <= 2 * (round_count - game.round)
-  }
-
-  lines = survey(game.square, game.boards.standing)
-  var best = lines.filter(line => not lines.any(other => outdoes(other, line)))
-
-  // The list has to hold still while a line is built. So this goes by the boards as the round
-  // began, and a tie by the tables, since the survey's own order changes with the boards.
-  after = pour(game.square, game.boards.at_start, game.tilt, scoop_size(game.round)).after
-  best.sort_by(line => {
-    is_urgent = game.turn() == :sweeper and line.tables.any(spot => after[spot].cream > 0)
-    (not is_urgent, 1000 * line.gaps.size / line.tables.size, line.gaps.size, line.tables)
-  })
-
-  best.truncate(most_shown)
+  // A line may shift to a place that's just as narrow, to use a board that's new there.
+  shifted = candidates(game, game.boards.standing)
+  best = best_lines(game).map(line => shifted.first_where(it => it.tables == line.tables) else line)
   is_cart_short = best.any(line => line.missing(game.boards.standing).size > game.boards.in_cart())
   plans = plans_for(game, is_cart_short)
   best.map(line => Suggestion { line, siege: quickest_siege(game, line, plans) })
+}
+
+// Lines round a table that this scoop threatens come first, and then those with fewest boards a
+// table. This goes by the boards as the round began, so that the list holds still while a line is
+// built.
+fn best_lines(game: Game) -> List<Line> {
+  claim every line in result { is_sound(game, line) }
+
+  lines = candidates(game, game.boards.at_start)
+  var best = lines.filter(line => not lines.any(other => outdoes(other, line)))
+  after = pour(game.square, game.boards.at_start, game.tilt, scoop_size(game.round)).after
+  best.sort_by(line => {
+    is_urgent = game.turn() == :sweeper and line.tables.any(spot => after[spot].cream > 0)
+    (not is_urgent, 1000 * line.gaps.size / line.tables.size, line.gaps.size)
+  })
+
+  best.truncate(most_shown)
+  best
+}
+
+// The narrowest lines that there's still time for. This round's moves all count, since the sweeper
+// can take back any that they've made.
+fn candidates(game: Game, preferred: [Gap]) -> List<Line> {
+  claim every line in result { is_sound(game, line) }
+
+  moves = moves_per_round * (round_count - game.round)
+  survey(game.square, preferred).filter(line => line.missing(game.boards.at_start).size <= moves)
 }
 
 // A tilt that the cone could keep to, and the spare boards once this round's tilt is locked.

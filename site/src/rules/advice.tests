@@ -65,6 +65,17 @@ test "before the last scoop, the hints are lines that two moves can finish" {
     == [[gap("G7", "G8"), gap("G8", "H8")], [gap("J7", "J8"), gap("I8", "J8")]]
 }
 
+test "a hint follows a board that's just been stood in an equally narrow place" {
+  var square: Square = nook().square
+  square[at("B2")].kind = :paving
+  square[at("B3")].kind = :cafe_table
+  var game = Game(square)
+  game.lock_tilt()
+  expect suggestions(game).map(hint => hint.line.gaps) == [[gap("B2", "B3")]]
+  game.move_board(Move { to: gap("B1", "B2") })
+  expect suggestions(game).map(hint => hint.line.gaps) == [[gap("B1", "B2")]]
+}
+
 test "a siege reckons with the other boards, less the spares that the line would take" {
   line = suggestions(nook())[0].line
   spares = "A B C D E".words().list().map(column => gap("{column}7", "{column}8"))
@@ -108,7 +119,9 @@ fn round_of_breach(game: Game, line: Line, tilt: Tilt) -> Int {
 
 fn expect_true_hints(game: Game) {
   hints = suggestions(game)
-  expect hints.is_empty() == survey(game.square, game.boards.standing).is_empty()
+  moves_today = 2 * (8 - game.round)
+  expect hints.is_empty() == survey(game.square, game.boards.at_start)
+    .all(line => line.gaps.count(way => not game.boards.at_start.has(way)) > moves_today)
   for hint in hints {
     rounds = List.filled_by(9, index => round_of_breach(game, hint.line, index + 1))
     expect rounds.min() == (hint.siege?.round else 8)
@@ -185,15 +198,22 @@ test "Build saves as much from this scoop as any way of beginning the line by ha
 
 fn tables_listed(game: Game) -> List<List<Spot>> { suggestions(game).map(hint => hint.line.tables) }
 
-test "the hints keep their rows when one of them is built" (seed: u32) {
-  set_time_limit(120s)
-  game = sweeper_to_move(seed)
+fn expect_rows_to_hold(game: Game) {
   hints = suggestions(game)
   for hint in hints {
     var built = copy game
     for move in moves_to_build(game, hint.line) { built.move_board(move) }
     expect tables_listed(built) == hints.map(it => it.line.tables)
   }
+}
+
+test "the hints keep their rows when one of them is built" (seed: u32) {
+  set_time_limit(120s)
+  expect_rows_to_hold(sweeper_to_move(seed))
+}
+
+test "a hint stays listed when Build takes one of its boards as a spare" {
+  expect_rows_to_hold(sweeper_to_move(7))
 }
 
 // The cart is empty. With the cone on the right, Build takes H5–H6, and otherwise F1–F2.
