@@ -92,6 +92,28 @@ test "a double click on Build builds that line, and no other" {
   expect tab.texts(css(".hint b")) == before
 }
 
+test "a hint warns when this scoop gets in before its line can be finished" {
+  set_time_limit(120s)
+  tab = open_page()
+  begin(tab, ["Pistachio Steps"])
+  for tilt in [5, 1, 1] {
+    tab.type("Tilt", "{tilt}")
+    tab.click("Lock the tilt")
+    let_it_drop(tab)
+  }
+
+  tab.type("Tilt", "2")
+  tab.click("Lock the tilt")
+  tab.click(css(".hint:nth-child(2) .plain"))
+  expect tab.texts(css(".marked .plain > *")) == [
+    "5 boards seal tables 3, 4, 6, 7 and 8",
+    "E4–E5, B6–C6, B6–B7, H6–H7, J7–J8",
+    "5 to place. But this scoop gets in first!",
+  ]
+  tab.click(css(".marked button", text: "Build 2"))
+  expect tab.attribute(css(".tables li", text: "4"), "aria-label") == "Table 4 at C6, threatened"
+}
+
 // By 3 pm on Pistachio Steps, all five boards stand. The one that can best be spared is E4–E5 with
 // the cone on D1, and I5–J5 with it on B1 or C1.
 fn page_with_an_empty_cart() -> BrowserTab {
