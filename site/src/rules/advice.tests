@@ -1,9 +1,9 @@
 import random
 import ./boards { Move }
 import ./grid { Spot }
-import ./helpers { at, flat_square, game_in_progress, gap }
+import ./helpers { at, flat_square, game_in_progress, gap, sweeper_to_move }
 import ./plazas { Plaza }
-import ./rivals { moves_to_build, sweeper_moves }
+import ./rivals { moves_to_build }
 
 // Planters fill all but the top row, and a nook under B1 with a table in it.
 fn nook() -> Game {
@@ -142,16 +142,6 @@ test "a built line gives way when its hint says, and no steady pour tops it soon
   move = moves_to_build(game, first.line).first() else return
   game.move_board(move)
   expect_true_hints(game)
-}
-
-// The game at the sweeper's turn, in which a board may have been moved already.
-fn sweeper_to_move(seed: u32) -> Game {
-  var rng = random.new(seed)
-  var game = game_in_progress(edit rng, rounds: seed % 8)
-  game.aim(1 + rng.below(9))
-  game.lock_tilt()
-  if rng.below(3) == 0 and sweeper_moves(game).first() is some(move) { game.move_board(move) }
-  game
 }
 
 // Every way that a player could spend the round's moves on a line, with the spares that Build uses.

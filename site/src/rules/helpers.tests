@@ -4,6 +4,7 @@ import ./boards { Move }
 import ./game { Game }
 import ./grid { Direction, Gap, Spot, all_gaps, columns, gap_between, neighbor, spot_count }
 import ./plazas { Plaza }
+import ./rivals { sweeper_moves }
 import ./square { Kind, Square, Stone, fits_board }
 
 pub fn at(name: Str) -> Spot { Int(name[1] - '1') * columns + Int(name[0] - 'A') }
@@ -68,5 +69,15 @@ pub fn game_in_progress(edit rng: random.Rng, rounds: Int) -> Game {
     game = next
   }
 
+  game
+}
+
+// The game at the sweeper's turn, in which a board may have been moved already.
+pub fn sweeper_to_move(seed: u32) -> Game {
+  var rng = random.new(seed)
+  var game = game_in_progress(edit rng, rounds: seed % 8)
+  game.aim(1 + rng.below(9))
+  game.lock_tilt()
+  if rng.below(3) == 0 and sweeper_moves(game).first() is some(move) { game.move_board(move) }
   game
 }
