@@ -30,7 +30,8 @@ tables.
 
 A hint's hour supposes that the whole line stands before this round's scoop, made up from the
 spares that *Build* would take, and that no board moves afterward. So the hour can change for a line
-that takes several rounds to build, and it's given even if the cone would have won by then.
+that takes several rounds to build, and it's given even if the cone would have won by then. Once the
+tilt is locked, a hint warns instead if this scoop would get in before the line can be finished.
 
 The arrow keys tilt the cone or pick a stone, W, A, S and D stand or lift a board on that stone's
 sides, E ends a turn and Z takes it back. The browser remembers your last choices and your wins,

@@ -38,7 +38,8 @@ pub view Help(on.close) {
     <h3>"Narrowest places"</h3>
     <p>
       "Fill the gold gaps, and cream has no way round to the gold stones. It can still pile up and "
-      "go over, so each hint says how soon that could be if the cone keeps pouring in one place."
+      "go over, so each hint says how soon that could be, if the whole line stood now and the cone "
+      "kept pouring in one place. A line that takes several rounds to build may give way sooner."
     </p>
     <details><summary>"Keys"</summary><shortcuts.Sheet commands={keys.commands}/></details>
     <footer><button class="primary" on.click={on.close()}>"Back to the square"</button></footer>

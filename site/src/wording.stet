@@ -52,6 +52,7 @@ pub fn line_name(game: Game, line: Line) -> Text {
 pub fn line_weakness(game: Game, suggestion: Suggestion) -> Text {
   missing = suggestion.line.missing(game.boards.standing).size
   progress = if missing == 0 { "Complete." } else { "{missing} to place." }
+  if suggestion.is_outrun { return "{progress} But this scoop gets in first!" }
   siege = suggestion.siege else return "{progress} No steady pour tops it today."
   if siege.round == game.round and game.turn() == :sweeper {
     "{progress} But this scoop tops it!"

@@ -4,7 +4,7 @@ import ./game { Game, Tilt, leftmost_tilt, rightmost_tilt, round_count, scoop_si
 import ./grid { Gap }
 import ./line { Line, need_boards }
 import ./narrows { survey }
-import ./rivals { spare_boards }
+import ./rivals { moves_to_build, spare_boards }
 import ./spill { pour }
 import ./square { Square }
 
@@ -13,7 +13,8 @@ const most_shown = 3
 // Keeping to this tilt first sends cream over a line in this round.
 pub data Siege { tilt: Tilt, round: Int }
 
-pub data Suggestion { line: Line, siege: Siege? }
+// The siege supposes that the whole line stands, so it says little of a line that's outrun.
+pub data Suggestion { line: Line, siege: Siege?, is_outrun: Bool }
 
 // The line is complete, none is narrower, and the sweeper has the moves to finish it by sunset.
 spec fn is_sound(game: Game, line: Line) -> Bool {
@@ -32,7 +33,11 @@ pub fn suggestions(game: Game) -> List<Suggestion> {
   best = best_lines(game).map(line => shifted.first_where(it => it.tables == line.tables) else line)
   is_cart_short = best.any(line => line.missing(game.boards.standing).size > game.boards.in_cart())
   plans = plans_for(game, is_cart_short)
-  best.map(line => Suggestion { line, siege: quickest_siege(game, line, plans) })
+  best.map(line => Suggestion {
+    line,
+    siege: quickest_siege(game, line, plans),
+    is_outrun: is_outrun(game, line),
+  })
 }
 
 // Lines round a table that this scoop threatens come first, and then those with fewest boards a
@@ -60,6 +65,19 @@ fn candidates(game: Game, preferred: [Gap]) -> List<Line> {
 
   moves = moves_per_round * (round_count - game.round)
   survey(game.square, preferred).filter(line => line.missing(game.boards.at_start).size <= moves)
+}
+
+// Whether the tilt is locked, Build can't finish the line, and the scoop then gets across it.
+fn is_outrun(game: Game, line: Line) -> Bool {
+  if game.turn() != :sweeper { return false }
+  var built = copy game
+  for move in moves_to_build(game, line) {
+    built.move_board(move) catch _ { panic("a tried move was refused") }
+  }
+
+  if line.missing(built.boards.standing).is_empty() { return false }
+  outcome = built.preview()
+  line.gaps.any(gap => outcome.crosses(gap))
 }
 
 // A tilt that the cone could keep to, and the spare boards once this round's tilt is locked.

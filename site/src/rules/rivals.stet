@@ -63,7 +63,10 @@ fn harm_to(line: Line, game: Game) -> (Int, Int) {
 
 // The round's two moves may not finish a line, so they go where this scoop then harms it least.
 pub fn moves_to_build(game: Game, line: Line) -> List<Move> {
-  (missing, spares) = (line.missing(game.boards.standing), spare_boards(game))
+  missing = line.missing(game.boards.standing)
+
+  // The spares are slow to work out, and only matter once the cart is empty.
+  spares = if missing.size > game.boards.in_cart() { spare_boards(game) } else { List<Gap>() }
   var best = List<Move>(), least_harm = (Int.max_value(), 0)
   for i, first in missing {
     for second in missing[i..] {
