@@ -31,7 +31,7 @@ fn can_flow(square: Square, boards: [Gap], from: Spot, to: Spot) -> Bool {
 
 pub spec fn is_resting(square: Square, boards: [Gap], from: Spot) -> Bool {
   every to: Spot {
-    not (are_neighbors(from, to) and can_flow(square, boards, from, to))
+    not (are_neighbors(from, to) and is_lawful(square, boards, [], Flow { from, to }))
   }
 }
 

@@ -1,5 +1,5 @@
 // All that one scoop does: it lands, it settles, and then the drains swallow.
-import ./flow { Flow, are_lawful, depth_after, in_order, settle }
+import ./flow { Flow, are_lawful, depth_after, in_order, is_lawful, settle }
 import ./grid { Gap, Spot, spot_count }
 import ./square { Square, Units, has_dry_planters, total_cream }
 
@@ -38,6 +38,10 @@ pub fn pour(square: Square, boards: [Gap], landing: Spot, scoop: Units) -> Spill
   // rules.
   spec landed = with_scoop(square, landing, scoop)
   claim are_lawful(landed, boards, in_order(result.waves))
+
+  // The waves go on for as long as the rules let any unit move.
+  claim every flow: Flow { not is_lawful(landed, boards, in_order(result.waves), flow) }
+
   claim every spot: Spot {
     settled = depth_after(landed, in_order(result.waves), spot)
     result.after[spot].cream
