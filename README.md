@@ -51,11 +51,11 @@ and none covers the drawing (site/src/picture) or the controls (site/src).
 - Proved: a drop leaves exactly the square and the drains' count that the preview gave. A stone's
   cream changes only by the scoop, the preview's waves and its drain. Each unit in those waves falls
   at least two steps to a neighbor that's no planter, leaves a unit behind, and passes a board only
-  from above it. In each wave, stones spill in reading order, at most once each. The neighbor that's
-  picked is a lowest one that the stone can spill to. Settling always ends, and only when nothing
-  more can move.
-- Only tested, against a separate model on random squares: that cream spills whenever those rules
-  let it, and that ties go down, left, right and then up.
+  from above it. Settling always ends, and only when those rules let no more cream move.
+- Proved of the single steps: in a wave, stones spill in reading order, at most once each, and the
+  neighbor that's picked is a lowest one that the stone can spill to.
+- Only tested, against a separate model on random squares: that a whole spill keeps to that order,
+  with no stone missing its turn, and that ties go down, left, right and then up.
 - Only tested, on the page: that the square being drawn is the game's own whenever no scoop is
   dropping, which every page test checks after each event. That the canvas's numbers give each
   stone's depth and its preview, through a whole game in each square. That cream is painted on just
@@ -71,11 +71,15 @@ and none covers the drawing (site/src/picture) or the controls (site/src).
 
 **The page finds the narrowest places to wall off or overwhelm.**
 - Proved: a suggested line has at most five boards, and no fewer could wall off its tables, wherever
-  they stood. The search finds a narrowest line for each table that five boards can wall off.
+  they stood. There are enough moves left to finish it by sunset, though cream may get there first.
+  The search finds a narrowest line for each table that five boards can wall off.
 - Only tested, against a separate model on random squares and games: that the search ends, and finds
-  one for each such group of tables too. Which three lines are listed is tested by examples.
+  one for each such group of tables too. Which three lines are listed is tested by examples, and that
+  *Build* leaves them in their rows by random games.
 - Only tested: a hint's tilt and hour, by building its line and pouring at every tilt in random
-  games, and once on the page with an empty cart.
+  games, and once on the page with an empty cart. In random games too, that a hint warns when this
+  scoop will get behind its line, and that *Build* begins a line as well as any player could for
+  this scoop.
 - Checked on every call: the search never sends more through a gap than it has room for.
 
 **The sweeper wins by keeping half the tables clean until sunset.**
