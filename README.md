@@ -22,11 +22,10 @@ There are eight rounds, and the scoops grow from 12 units to 26.
 Cream runs to lower neighbors, a board holds back three units, and each drain swallows up to three
 a round. One unit spoils a table for good, so the cone wins as soon as a fifth table is spoiled.
 
-*Narrowest places* lists up to three complete lines of boards that can be finished by sunset, and how
+*Narrowest places* lists up to three complete lines that can be finished by sunset, and how
 soon a steady pour would top each once it's built. The sweeper can *Build* one, and the cone can
 *Aim* at it. A complete line leaves no way round, but cream can still go over it. If the round's
-moves won't finish a line, *Build* stands the boards that keep this scoop from the most of its
-tables.
+moves won't finish a line, *Build* begins with the gaps where this scoop would do most harm.
 
 A hint's hour supposes that the whole line stands before this round's scoop, made up from the
 spares that *Build* would take, and that no board moves afterward. So the hour can change for a line
@@ -74,8 +73,8 @@ and none covers the drawing (site/src/picture) or the controls (site/src).
   they stood. There are enough moves left to finish it by sunset, though cream may get there first.
   The search finds a narrowest line for each table that five boards can wall off.
 - Only tested, against a separate model on random squares and games: that the search ends, and finds
-  one for each such group of tables too. Which three lines are listed is tested by examples, and that
-  *Build* leaves them in their rows by random games.
+  one for each such group of tables too. Which three lines are listed is tested by examples.
+  Random games test that *Build* leaves them in their rows.
 - Only tested: a hint's tilt and hour, by building its line and pouring at every tilt in random
   games, and once on the page with an empty cart. In random games too, that a hint warns when this
   scoop will get behind its line, and that *Build* begins a line as well as any player could for
