@@ -36,6 +36,32 @@ The arrow keys tilt the cone or pick a stone, W, A, S and D stand or lift a boar
 sides, E ends a turn and Z takes it back. The browser remembers your last choices and your wins,
 but a reload starts the game afresh.
 
+## The whole afternoon
+
+**The outlook** says how the game would end if the cone kept to one tilt and no board moved: the
+hour when the cone wins, or how many tables are clean at sunset. In the row of tables, each clean
+one shows the hour when it would be spoiled, if any. The *sharpest tilt* is the one that wins
+soonest or, if none wins, leaves the fewest tables clean. Ties go to the leftmost.
+
+- In the cone's turn, the outlook follows the present tilt. It also names the sharpest, and has a
+  button that aims there, unless the page is the cone.
+- Once the tilt is locked, this round's scoop lands there, and the outlook then follows the
+  sharpest tilt. It names no tilt if this scoop ends the game.
+
+**Other hours.** Choose a scoop in the row under the picture to see the square, the tables and the
+totals just before it drops, with its tilt, boards, preview and forecast. An earlier hour is as it
+was when *Let it drop* was pressed, and a later one follows the outlook. The picture says which
+it's showing. Meanwhile the hints and the outlook are hidden, and nothing can be played. *Back to
+now*, Escape or the present hour returns.
+
+No hour can be chosen while a scoop drops or the page makes its move, and nor can one after the
+game's end, real or foreseen. So a finished game has no present hour in the row.
+
+***Play from here*** returns to the start of an earlier round, even once the game is over, and
+forgets that round's moves and all later rounds. It's then the cone's turn, at the tilt where that
+scoop landed. If you sweep against the page, that tilt is already locked. A game that has gone back
+earns no star. Merely looking costs none, and stars already won stay.
+
 ## The rules that it keeps
 
 The rules are in site/src/rules, which has no vars or views. A proof covers the calls that return,
