@@ -151,3 +151,27 @@ pub fn Game.drop_scoop(edit self) {
   @next_side = :cone
   @boards.begin_round()
 }
+
+// The two differ at most in what's been done since the round began: the tilt and the moves.
+pub spec fn Game.is_same_round(self, other: Game) -> Bool {
+  @round == other.round
+    and @square == other.square
+    and @drained == other.drained
+    and @boards.at_start == other.boards.at_start
+}
+
+// This game's scoop is ready to drop, and the other's round began with just what it leaves.
+pub spec fn Game.leads_to(self, next: Game) -> Bool {
+  @turn() == some(:sweeper)
+    and next.round == @round + 1
+    and next.square == @preview().after
+    and next.drained == @drained + @preview().drained
+    and next.boards.at_start == @boards.standing
+}
+
+// Each of these hours leads to the next, and the last of them to `end`.
+pub spec fn is_run(hours: [Game], end: Game) -> Bool {
+  every i, hour in hours {
+    hour.round == end.round - hours.size + i and hour.leads_to(hours.get(i + 1) else end)
+  }
+}
