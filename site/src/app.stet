@@ -5,6 +5,7 @@ import ./help { Help }
 import ./hints { Hints }
 import ./keys
 import ./new_game { NewGame }
+import ./outlook { Outlook }
 import ./picture/pen { Nobody, Onlooker }
 import ./setup
 import ./stage { Stage }
@@ -35,7 +36,7 @@ view Page() {
       </button>
     </header>
     <Stage/>
-    <aside><Turn/><Hints/><Day/><Tables/><Ledger/></aside>
+    <aside><Turn/><Outlook/><Tables/><Hints/><Day/><Ledger/></aside>
     if @is_choosing { <NewGame on.close={@is_choosing = false}/> }
     if @is_reading_help { <Help on.close={@is_reading_help = false}/> }
     <toasts.ToastList/>

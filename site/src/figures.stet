@@ -52,7 +52,12 @@ pub view Tables() {
           "clean"
         }
         number = table_number(square, spot)
-        <li class={state} aria-label="Table {number} at {spot_name(spot)}, {state}">"{number}"</li>
+        fate = play.outlook.spoiling_round(spot).map(round => hour(round))
+        warning = if fate is some(time) { ", would be spoiled at {time}" } else { "" }
+        <li aria-label="Table {number} at {spot_name(spot)}, {state}{warning}">
+          <b class={state}>"{number}"</b>
+          <small>{fate else ""}</small>
+        </li>
       }
     </ol>
   </section>

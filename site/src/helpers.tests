@@ -52,6 +52,20 @@ pub fn let_it_drop(tab: BrowserTab) {
   wait(5s)
 }
 
+pub fn pour_at(tab: BrowserTab, tilt: Int) {
+  tab.type("Tilt", "{tilt}")
+  tab.click("Lock the tilt")
+  if tab.is_disabled("Let it drop") { wait(3s) }
+  let_it_drop(tab)
+}
+
+pub fn outlook(tab: BrowserTab) -> List<Text> { tab.texts(css(".prospect, .sharpest span")) }
+
+// The hour under each table, as in "7 pm, -, noon".
+pub fn fates(tab: BrowserTab) -> Text {
+  tab.texts(css(".tables li")).map(text => if text.size == 1 { "-" } else { text[1..].trim() }).join(", ")
+}
+
 pub fn ledger(tab: BrowserTab) -> List<Text> { tab.texts(css(".ledger dd")) }
 pub fn cart(tab: BrowserTab) -> Text { tab.texts(css(".cart span")).join("") }
 pub fn forecast(tab: BrowserTab) -> Text { tab.texts(css(".forecast span")).join("") }

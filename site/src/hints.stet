@@ -1,21 +1,12 @@
 // The list of the narrowest places, and which of them is marked on the square.
 import ./play
 import ./rules/advice { Suggestion, suggestions }
-import ./rules/game { Game, upright }
 import ./rules/grid { Spot }
 import ./rules/line { Line }
 import ./rules/rivals { moves_to_build }
 import ./wording { line_name, line_weakness }
 
-// The hints don't depend on a tilt until it's locked, so they aren't worked out again during a
-// drag.
-live position = with_cone_upright(play.game)
-live listed = if @position.winner() is none { suggestions(@position) } else { List<Suggestion>() }
-
-fn with_cone_upright(take game: Game) -> Game {
-  game.aim(upright)
-  game
-}
+live listed = if play.position.winner() is none { suggestions(play.position) } else { List<Suggestion>() }
 
 // A line is known by its tables, since its gaps may shift as boards are moved.
 var picked = List<Spot>()

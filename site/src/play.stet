@@ -5,8 +5,9 @@ import ./picture/cone { flavor_of }
 import ./picture/motion { Drop, fall_time }
 import ./rules/boards { Move }
 import ./rules/flow { Flow }
-import ./rules/game { Game, Tilt, leftmost_tilt, rightmost_tilt, scoop_size }
+import ./rules/game { Game, Tilt, leftmost_tilt, rightmost_tilt, scoop_size, upright }
 import ./rules/grid { spot_count }
+import ./rules/outlook { outlook_of }
 import ./rules/rivals { best_tilts, sweeper_moves }
 import ./rules/square { Square }
 import ./setup { Setup }
@@ -24,6 +25,17 @@ pub var tints = List.filled(spot_count, Color(0xffffff))
 tested claim if @drop == :waiting { @shown == @game.square }
 
 pub live preview = if @game.winner() is none { some(@game.preview()) } else { none }
+
+pub live outlook = outlook_of(@game)
+
+// The hints and the sharpest tilt don't depend on a tilt until it's locked. They go by this, so
+// that they aren't worked out again during a drag.
+pub live position = with_cone_upright(@game)
+
+fn with_cone_upright(take game: Game) -> Game {
+  game.aim(upright)
+  game
+}
 
 // The side that the person at the page can play right now.
 pub live side_to_play = match @game.turn() {

@@ -1,14 +1,7 @@
-import test_tabs { BrowserTab, css, open_tab, wait }
-import ./helpers { begin, cart, click_at, forecast, ledger, let_it_drop, open_page }
+import test_tabs { css, open_tab, wait }
+import ./helpers { begin, cart, click_at, forecast, ledger, open_page, pour_at }
 
 with test_tabs
-
-fn pour_at(tab: BrowserTab, tilt: Int) {
-  tab.type("Tilt", "{tilt}")
-  tab.click("Lock the tilt")
-  if tab.is_disabled("Let it drop") { wait(3s) }
-  let_it_drop(tab)
-}
 
 test "a first visit opens as the sweeper, who can do nothing until the cone has tilted" {
   tab = open_tab("/")

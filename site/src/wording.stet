@@ -4,6 +4,7 @@ import ./rules/boards { Refusal }
 import ./rules/game { Game }
 import ./rules/grid { Spot, column_name, spot_name }
 import ./rules/line { Line }
+import ./rules/outlook { Pour }
 import ./rules/spill { Spill }
 import ./rules/square { Square, clean_count, clean_tables, table_count, table_number }
 
@@ -36,6 +37,19 @@ pub fn forecast(game: Game, outcome: Spill) -> Text {
   )
   drains = if outcome.drained > 0 { " The drains take {outcome.drained}." } else { "" }
   "This scoop {listed(parts)}.{drains}"
+}
+
+pub fn pour_ending(pour: Pour) -> Text {
+  if pour.winning_round() is some(round) { return "wins at {hour(round)}" }
+  "leaves {clean_count(pour.end.square).with_noun("table", "tables")} clean at sunset"
+}
+
+pub fn prospect(game: Game, outlook: Pour) -> Text {
+  if game.turn() == :cone or outlook.hours.size > 1 {
+    "Pouring at {column_name(outlook.tilt)} {pour_ending(outlook)}."
+  } else {
+    "The cone {pour_ending(outlook)}."
+  }
 }
 
 pub fn line_name(game: Game, line: Line) -> Text {
