@@ -1,0 +1,97 @@
+// A game together with its earlier hours, and the other hour that's being looked at, if any.
+import ./boards { Move, Refusal }
+import ./game { Game, Tilt, is_run }
+import ./outlook { outlook_of }
+import ./square { Square }
+
+pub type Afternoon {
+  pub readonly game: Game,
+  // The game just before each scoop that has dropped.
+  pub readonly played: List<Game> = [],
+  pub readonly visit: Game? = none,
+}
+  // Every round so far is kept, and each led to the next, and the last to the game as it stands.
+  claim @played.size == @game.round and is_run(@played, @game)
+  // Another hour that's shown is an earlier one as it was, or a later one of the present outlook.
+  claim if @visit is some(hour) { hour.round != @game.round and @is_hour(hour) }
+
+spec fn Afternoon.is_hour(self, hour: Game) -> Bool {
+  if hour.round < @game.round {
+    @played.get(hour.round) == hour
+  } else {
+    outlook_of(@game).hours.get(hour.round - @game.round) == hour
+  }
+}
+
+pub fn Afternoon.new(take square: Square) -> Afternoon {
+  require square.sum(stone => stone.cream) == 0
+
+  Afternoon { game: Game(square) }
+}
+
+// The game just before each scoop, from noon until its end, real or foreseen.
+pub fn Afternoon.hours(self) -> List<Game> { @played + outlook_of(@game).hours }
+
+// Does nothing if the game ends before this round.
+pub fn Afternoon.look_at(edit self, round: Int) {
+  claim identical(self, Afternoon { ..old self, visit: @visit })
+  claim if 0 <= round < outlook_of(old @game).end.round {
+    (@visit else @game).round == round
+  } else {
+    identical(self, old self)
+  }
+
+  hour = @hours().get(round) else return
+  @visit = if round == @game.round { none } else { some(hour) }
+}
+
+pub fn Afternoon.back_to_now(edit self) {
+  claim identical(self, Afternoon { ..old self, visit: none })
+
+  @visit = none
+}
+
+// Nothing is played while another hour is shown, and playing leaves the earlier hours alone.
+spec fn Afternoon.follows_play(self, before: Afternoon) -> Bool {
+  identical(self, Afternoon {
+    ..before,
+    game: if before.visit is none { @game } else { before.game },
+  })
+}
+
+pub fn Afternoon.aim(edit self, tilt: Tilt) {
+  claim @follows_play(old self)
+
+  if @visit is none { @game.aim(tilt) }
+}
+
+pub fn Afternoon.lock_tilt(edit self) {
+  claim @follows_play(old self)
+
+  if @visit is none { @game.lock_tilt() }
+}
+
+pub fn Afternoon.move_board(edit self, move: Move) {
+  claim @follows_play(old self)
+
+  if @visit is not none { fail Refusal.wrong_turn }
+  @game.move_board(move)
+}
+
+pub fn Afternoon.put_boards_back(edit self) {
+  claim @follows_play(old self)
+
+  if @visit is none { @game.put_boards_back() }
+}
+
+pub fn Afternoon.drop_scoop(edit self) {
+  claim if old @visit is none and old @game.turn() == some(:sweeper) {
+    @played == old @played + [old @game]
+  } else {
+    identical(self, old self)
+  }
+
+  if @visit is not none or @game.turn() != :sweeper { return }
+  @played.push(@game)
+  @game.drop_scoop()
+}

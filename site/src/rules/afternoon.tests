@@ -1,0 +1,75 @@
+import random
+import ./helpers { gap }
+import ./plazas { Plaza }
+import ./rivals { sweeper_moves }
+
+// Plays a round at a random tilt, and returns the game as it was when the scoop dropped.
+fn play_round(edit afternoon: Afternoon, edit rng: random.Rng) -> Game {
+  afternoon.aim(1 + rng.below(9))
+  afternoon.lock_tilt()
+  if rng.below(2) == 0 {
+    for move in sweeper_moves(afternoon.game) { afternoon.move_board(move) }
+  }
+
+  before_the_drop = copy afternoon.game
+  afternoon.drop_scoop()
+  before_the_drop
+}
+
+test "an earlier hour is as it was when its scoop dropped, even once the game is over" (seed: u32) {
+  set_time_limit(120s)
+  var rng = random.new(seed), afternoon = Afternoon(Plaza.all[seed % 3].square())
+  var seen = List<Game>()
+  while afternoon.game.winner() is none { seen.push(play_round(edit afternoon, edit rng)) }
+  ended = copy afternoon
+  for round in -1..=8 {
+    afternoon.look_at(round)
+    expect afternoon.visit == seen.get(round)
+    afternoon.back_to_now()
+    expect afternoon == ended
+  }
+}
+
+test "a later hour is what play then gives" (seed: u32, is_locked: Bool) {
+  set_time_limit(120s)
+  var rng = random.new(seed), afternoon = Afternoon(Plaza.all[seed % 3].square())
+  for _ in 0..seed % 7 { _ = play_round(edit afternoon, edit rng) }
+  afternoon.aim(1 + rng.below(9))
+  if is_locked {
+    afternoon.lock_tilt()
+    if afternoon.game.turn() is not none {
+      for move in sweeper_moves(afternoon.game) { afternoon.move_board(move) }
+    }
+  }
+
+  var game = copy afternoon.game
+  tilt = outlook_of(game).tilt
+  for round in game.round + 1..8 {
+    game.lock_tilt()
+    game.drop_scoop()
+    game.aim(tilt)
+    game.lock_tilt()
+    afternoon.look_at(round)
+    expect afternoon.visit == if game.winner() is none { some(game) } else { none }
+    afternoon.back_to_now()
+  }
+}
+
+test "nothing can be played until the present hour is chosen again" {
+  var afternoon = Afternoon(Plaza.piazza.square())
+  afternoon.look_at(3)
+  afternoon.aim(1)
+  afternoon.lock_tilt()
+  afternoon.look_at(0)
+  expect afternoon == Afternoon(Plaza.piazza.square())
+
+  afternoon.lock_tilt()
+  afternoon.move_board(Move { to: gap("B2", "B3") })
+  before = copy afternoon
+  afternoon.look_at(3)
+  expect afternoon.move_board(Move { to: gap("J2", "J3") }) fails Refusal.wrong_turn
+  afternoon.put_boards_back()
+  afternoon.drop_scoop()
+  afternoon.look_at(0)
+  expect afternoon == before
+}
