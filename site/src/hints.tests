@@ -111,7 +111,8 @@ test "a hint warns when this scoop gets in before its line can be finished" {
     "5 to place. But this scoop gets in first!",
   ]
   tab.click(css(".marked button", text: "Build 2"))
-  expect tab.attribute(css(".tables li", text: "4"), "aria-label") == "Table 4 at C6, threatened"
+  expect tab.attribute(css(".tables li:nth-child(4)"), "aria-label")
+    == "Table 4 at C6, threatened, would be spoiled at 3 pm"
 }
 
 // By 3 pm on Pistachio Steps, all five boards stand. The one that can best be spared is E4–E5 with
@@ -156,9 +157,9 @@ test "a line that's built from an empty cart holds until the hour that its hint 
     tab.click("Lock the tilt")
   }
 
-  table = css(".tables li", text: "6")
+  table = css(".tables li:nth-child(6)")
   expect tab.has_text(css(".day h2"), "It’s 6 pm")
-  expect tab.attribute(table, "aria-label") == "Table 6 at A8, threatened"
+  expect tab.attribute(table, "aria-label") == "Table 6 at A8, threatened, would be spoiled at 6 pm"
   let_it_drop(tab)
   expect tab.attribute(table, "aria-label") == "Table 6 at A8, spoiled"
 }
