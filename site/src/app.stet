@@ -1,8 +1,10 @@
 import icons { Icon }
+import widgets/tabs
 import widgets/toasts
-import ./figures { Day, Ledger, Tables }
+import ./figures { Ledger, Tables }
 import ./help { Help }
 import ./hints { Hints }
+import ./hours { Hours }
 import ./keys
 import ./new_game { NewGame }
 import ./outlook { Outlook }
@@ -35,8 +37,8 @@ view Page() {
         }
       </button>
     </header>
-    <Stage/>
-    <aside><Turn/><Outlook/><Tables/><Hints/><Day/><Ledger/></aside>
+    <div class="afternoon"><tabs.Panel id="hours"><Stage/></tabs.Panel><Hours/></div>
+    <aside><Turn/><Outlook/><Tables/><Hints/><Ledger/></aside>
     if @is_choosing { <NewGame on.close={@is_choosing = false}/> }
     if @is_reading_help { <Help on.close={@is_reading_help = false}/> }
     <toasts.ToastList/>

@@ -4,12 +4,8 @@ h2 small { font: 0.8rem var(--font-sans) }
 
 ol { display: grid; grid-template-columns: repeat(8, 1fr); gap: 0.4rem; margin: 0; padding: 0; list-style: none }
 li { margin: 0 }
-.day li, .tables b { display: grid; place-items: center; height: 1.9rem; font-weight: 700 }
-.day li { border-radius: 1.2rem 1.2rem 0.4rem 0.4rem }
-.day .past { opacity: 0.3 }
-.day [aria-current="true"] { outline: 2px solid var(--ink); outline-offset: 1px }
-.tables small { display: block; height: 1.1rem; color: #8f1515; font-size: 0.8rem; text-align: center; white-space: nowrap }
-.tables b { border: 2px solid var(--mint); border-radius: 50%; background: white }
+.tables li small { display: block; height: 1.1rem; color: #8f1515; font-size: 0.8rem; text-align: center; white-space: nowrap }
+.tables b { display: grid; place-items: center; height: 1.9rem; border: 2px solid var(--mint); border-radius: 50%; background: white }
 .tables .threatened { border: 2px dashed #dc2626; background: #ffe6e6; color: #8f1515 }
 .tables .spoiled { border: 0; background: #7d5a74; color: #f3e4ec; text-decoration: line-through }
 

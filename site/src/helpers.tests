@@ -36,6 +36,12 @@ pub fn click_gap(tab: BrowserTab, plaza: Plaza, a: Str, b: Str) {
   click_at(tab, middle.x, middle.y)
 }
 
+// Whether a board stands between two stones that lie one above the other.
+pub fn has_board(tab: BrowserTab, a: Str, b: Str) -> Bool {
+  middle = middle_of(Plaza.piazza.square(), gap(a, b))
+  color(tab, middle.x, middle.y - 4.0) is "0e8f7e" | "dc2626"
+}
+
 // The color there once the picture has caught up, as in "ff9dbb".
 pub fn color(tab: BrowserTab, x: F64, y: F64) -> Text {
   wait(1s)
@@ -59,12 +65,22 @@ pub fn pour_at(tab: BrowserTab, tilt: Int) {
   let_it_drop(tab)
 }
 
+pub fn hour_tab(hour: Str) -> Text { css(".day button", showing: hour) }
+
+// The hours that can be chosen.
+pub fn open_hours(tab: BrowserTab) -> Text { tab.texts(css(".day button:enabled small")).join(", ") }
+
 pub fn outlook(tab: BrowserTab) -> List<Text> { tab.texts(css(".prospect, .sharpest span")) }
 
 // The hour under each table, as in "7 pm, -, noon".
 pub fn fates(tab: BrowserTab) -> Text {
-  tab.texts(css(".tables li")).map(text => if text.size == 1 { "-" } else { text[1..].trim() }).join(", ")
+  tab.texts(css(".tables li"))
+    .map(text => if text.size == 1 { "-" } else { text[1..].trim() })
+    .join(", ")
 }
+
+// The scoop, and then what it will do.
+pub fn scoop(tab: BrowserTab) -> Text { tab.texts(css(".forecast > *")).join(". ") }
 
 pub fn ledger(tab: BrowserTab) -> List<Text> { tab.texts(css(".ledger dd")) }
 pub fn cart(tab: BrowserTab) -> Text { tab.texts(css(".cart span")).join("") }

@@ -6,7 +6,11 @@ import ./rules/line { Line }
 import ./rules/rivals { moves_to_build }
 import ./wording { line_name, line_weakness }
 
-live listed = if play.position.winner() is none { suggestions(play.position) } else { List<Suggestion>() }
+live listed = if play.position.winner() is none {
+  suggestions(play.position)
+} else {
+  List<Suggestion>()
+}
 
 // A line is known by its tables, since its gaps may shift as boards are moved.
 var picked = List<Spot>()
@@ -16,7 +20,7 @@ live current = @listed.first_where(it => it.line.tables == @picked) else @listed
 pub live marked = if @is_marking and play.side_to_play is not none { @current?.line } else { none }
 
 pub view Hints() {
-  if play.game.winner() is not none { return }
+  if play.game.winner() is not none or play.is_visiting { return }
   <section>
     <header>
       <h2>"Narrowest places"</h2>

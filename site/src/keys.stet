@@ -5,7 +5,7 @@ import ./rules/boards { Move }
 import ./rules/game { Tilt, upright }
 import ./rules/grid { Direction, Spot, columns, gap_between, neighbor }
 
-pub type Action = step(Direction) | toggle_board(Direction) | end_turn | take_back
+pub type Action = step(Direction) | toggle_board(Direction) | end_turn | take_back | back_to_now
 
 pub const commands: List<Command<Action>> = [
   Command { id: Action.step(:left), label: "Tilt or step left", keys: "left" },
@@ -18,6 +18,7 @@ pub const commands: List<Command<Action>> = [
   Command { id: Action.toggle_board(:right), label: "Board on the right", keys: "d" },
   Command { id: Action.end_turn, label: "End your turn", keys: "e" },
   Command { id: Action.take_back, label: "Take back", keys: "z" },
+  Command { id: Action.back_to_now, label: "Back to now", keys: "escape" },
 ]
 
 const first_stone = 3 * columns + upright
@@ -38,6 +39,7 @@ pub fn press(event: KeyEvent) {
     :toggle_board(side) => toggle_board(side)
     :end_turn => play.end_turn()
     :take_back => play.take_back()
+    :back_to_now => play.back_to_now()
   }
 }
 

@@ -5,7 +5,7 @@ import ./rules/outlook { sharpest_pour }
 import ./wording { pour_ending, prospect }
 
 pub view Outlook() {
-  if play.game.winner() is not none { return }
+  if play.game.winner() is not none or play.is_visiting { return }
   <section class="outlook">
     <h2>"Outlook " <small>"supposing no board moves"</small></h2>
     <p class="prospect" class.lost={play.outlook.winning_round() is not none} role="status">

@@ -1,12 +1,11 @@
 // The game in progress, and the steps of a round as they play out on the page.
 import widgets/toasts
-import ./picture/color { Color }
-import ./picture/cone { flavor_of }
 import ./picture/motion { Drop, fall_time }
+import ./picture/tints { show_flow, show_landing, tints_after }
+import ./rules/afternoon { Afternoon }
 import ./rules/boards { Move }
 import ./rules/flow { Flow }
-import ./rules/game { Game, Tilt, leftmost_tilt, rightmost_tilt, scoop_size, upright }
-import ./rules/grid { spot_count }
+import ./rules/game { Game, Tilt, leftmost_tilt, rightmost_tilt, upright }
 import ./rules/outlook { outlook_of }
 import ./rules/rivals { best_tilts, sweeper_moves }
 import ./rules/square { Square }
@@ -15,16 +14,22 @@ import ./sound
 import ./wording
 
 pub var chosen = setup.latest()
-pub var game = Game(@chosen.plaza.square())
+pub var afternoon = Afternoon(@chosen.plaza.square())
 pub var drop = Drop.waiting
 
-// The square as it's drawn, and the color of the cream on each stone. No rule reads these.
+pub live game = @afternoon.game
+pub live is_visiting = @afternoon.visit is not none
+
+// The hour that the picture, the tables, the totals and the forecast show.
+pub live seen = @afternoon.visit else @game
+
+// The present square as it's drawn, and the color of the cream on each stone. No rule reads these.
 pub var shown: Square = @chosen.plaza.square()
-pub var tints = List.filled(spot_count, Color(0xffffff))
+pub var tints = tints_after([])
 
 tested claim if @drop == :waiting { @shown == @game.square }
 
-pub live preview = if @game.winner() is none { some(@game.preview()) } else { none }
+pub live preview = if @seen.winner() is none { some(@seen.preview()) } else { none }
 
 pub live outlook = outlook_of(@game)
 
@@ -39,20 +44,25 @@ fn with_cone_upright(take game: Game) -> Game {
 
 // The side that the person at the page can play right now.
 pub live side_to_play = match @game.turn() {
-  some(side) if @drop == :waiting and @chosen.is_person(side) => some(side)
+  some(side) if @drop == :waiting and not @is_visiting and @chosen.is_person(side) => some(side)
   else => none
 }
 
+// Nothing happens by itself while another hour is shown, so none is shown while something does.
+pub live can_look = @drop == :waiting and not rival_turn.running
+
+tested claim @can_look or not @is_visiting
+
 // It's always a person who lets a scoop drop, so that they've seen its final preview.
-pub live can_end_turn = @side_to_play is not none
-  or (@game.turn() == :sweeper and @drop == :waiting and not rival_turn.running)
+pub live can_end_turn =
+  @side_to_play is not none or (@game.turn() == :sweeper and @can_look and not @is_visiting)
 
 task open_first_game { rival_turn() }
 
 pub fn start(next: Setup) {
   drop_scoop.stop()
   @chosen = next
-  @game = Game(next.plaza.square())
+  @afternoon = Afternoon(next.plaza.square())
   @shown = next.plaza.square()
   @drop = :waiting
   setup.remember(next)
@@ -60,25 +70,34 @@ pub fn start(next: Setup) {
 }
 
 pub fn aim(tilt: Tilt) {
-  if @side_to_play == :cone and tilt != @game.tilt { @game.aim(tilt) }
+  if @side_to_play == :cone and tilt != @game.tilt { @afternoon.aim(tilt) }
 }
 
 pub fn move_board(move: Move) {
   if @side_to_play != :sweeper { return }
-  @game.move_board(move) catch refusal { return toasts.show(wording.excuse(refusal), duration: 3s) }
+  @afternoon.move_board(move) catch refusal {
+    return toasts.show(wording.excuse(refusal), duration: 3s)
+  }
+
   sound.knock()
 }
 
 pub fn take_back() {
-  if @side_to_play == :sweeper { @game.put_boards_back() }
+  if @side_to_play == :sweeper { @afternoon.put_boards_back() }
 }
 
 pub fn end_turn() {
   if not @can_end_turn { return }
   if @game.turn() == :sweeper { return drop_scoop() }
-  @game.lock_tilt()
+  @afternoon.lock_tilt()
   rival_turn()
 }
+
+pub fn look_at(round: Int) {
+  if @can_look { @afternoon.look_at(round) }
+}
+
+pub fn back_to_now() { @afternoon.back_to_now() }
 
 action rival_turn() {
   restart if running
@@ -92,14 +111,14 @@ action rival_turn() {
 // A sleepy cone lolls anywhere in every third round.
 fn tilt_as_rival() {
   if @chosen.rival == :sleepy and @game.round % 3 == 1 {
-    @game.aim(leftmost_tilt + Random.below(rightmost_tilt - leftmost_tilt + 1))
+    @afternoon.aim(leftmost_tilt + Random.below(rightmost_tilt - leftmost_tilt + 1))
   } else {
     tilts = best_tilts(@game)
-    @game.aim(tilts[Random.below(tilts.size)])
+    @afternoon.aim(tilts[Random.below(tilts.size)])
   }
 
   await sleep(500ms)
-  @game.lock_tilt()
+  @afternoon.lock_tilt()
 }
 
 // A sleepy sweeper makes only one move a round.
@@ -107,7 +126,7 @@ fn sweep_as_rival() {
   var moves = sweeper_moves(@game)
   if @chosen.rival == :sleepy { moves.truncate(1) }
   for move in moves {
-    @game.move_board(move) catch _ { panic("the rival's move was refused") }
+    @afternoon.move_board(move) catch _ { panic("the rival's move was refused") }
     sound.knock()
     await sleep(700ms)
   }
@@ -131,7 +150,7 @@ action drop_scoop() {
 }
 
 fn end_round() {
-  @game.drop_scoop()
+  @afternoon.drop_scoop()
   @drop = :waiting
   winner = @game.winner() else return rival_turn()
   sound.jingle()
@@ -141,17 +160,9 @@ fn end_round() {
 fn show_spreading(waves: List<List<Flow>>) {
   sound.splat()
   @drop = :spreading
-  @shown[@game.tilt].cream += scoop_size(@game.round)
-  @tints[@game.tilt] = flavor_of(@game.round).color()
+  show_landing(edit @shown, edit @tints, @game)
   for flows in waves {
     await sleep(min(90ms, 1600ms / waves.size))
-    for flow in flows { show_flow(flow) }
+    for flow in flows { show_flow(edit @shown, edit @tints, flow) }
   }
-}
-
-fn show_flow(flow: Flow) {
-  @shown[flow.from].cream -= 1
-  @shown[flow.to].cream += 1
-  share = 1.0 / F64(@shown[flow.to].cream)
-  @tints[flow.to] = @tints[flow.to].mixed(@tints[flow.from], share)
 }

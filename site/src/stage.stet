@@ -3,17 +3,26 @@ import browser
 import ./picture/layout { picture_height, picture_width }
 import ./picture/pen { Pen, end_frame }
 import ./picture/scene { draw_scene }
+import ./picture/tints { tints_after }
 import ./hand
 import ./hints
 import ./keys
-import ./wording { describe_stone }
+import ./wording { describe_stone, visit_title }
 import ./picture/motion { Motion, Scene }
 import ./play
 
+live caption = play.afternoon.visit.map(visit => visit_title(visit, play.game))
+
 live scene = Scene {
-  game: play.game,
-  square: play.shown,
-  tints: play.tints,
+  game: play.seen,
+  square: if play.is_visiting { play.seen.square } else { play.shown },
+  tints: if play.is_visiting {
+    tints_after(play.afternoon.hours()[..play.seen.round])
+  } else {
+    play.tints
+  },
+  caption: @caption,
+  is_foreseen: play.seen.round > play.game.round,
   drop: play.drop,
   marked: hints.marked,
   chosen_stone: keys.chosen_stone,
@@ -26,7 +35,7 @@ pub view Stage() {
   <div class="stage">
     <canvas
       role="img"
-      aria-label="{play.chosen.plaza.title}, under a giant ice cream cone"
+      aria-label="{play.chosen.plaza.title}, under a giant ice cream cone{@caption.map(words => ". {words}") else ""}"
       on.pointerdown={hand.press(event)}
       on.pointermove={hand.slide(event)}
       on.pointerup={hand.release(event)}
@@ -37,7 +46,7 @@ pub view Stage() {
     <p class="sr-only" role="status">
       if keys.chosen_stone is some(spot) { {describe_stone(play.game, spot)} }
     </p>
-    if play.game.winner() is some(winner) {
+    if play.seen.winner() is some(winner) {
       <p class="banner {winner.name}">
         if winner == :sweeper { "The sweeper saves the day" } else { "The cone takes the square" }
       </p>

@@ -1,5 +1,5 @@
 import test_tabs { BrowserTab, css, wait }
-import ./helpers { begin, click_gap, let_it_drop, open_page }
+import ./helpers { begin, click_gap, hour_tab, let_it_drop, open_page, pour_at }
 import ./picture/layout { Point }
 import ./picture/pen { Nobody, Onlooker }
 import ./rules/boards { Move }
@@ -169,4 +169,32 @@ test "when a game ends, cream is painted on just the stones that have it" {
     bare = if paving[i] % 11 <= 5 { bare_on_the_left[i] } else { bare_on_the_right[i] }
     expect (painted != bare) == (game.square[paving[i]].cream > 0)
   }
+}
+
+// What's written across the sky in the latest frame.
+fn sky_words() -> Text {
+  latest = Onlooker.see.calls.last() else panic("nothing is drawn")
+  latest.args.frame.filter(word => word.place.y < 100.0).map(word => word.text).join("")
+}
+
+test "an hour's stones, previews and colors are the same before it, in it and after it" {
+  set_time_limit(120s)
+  tab = open_page()
+  tab.click("Mark in gold")
+  square = Plaza.piazza.square()
+  spots = "B1 F1 D2 G4 F6".words().list().map(at)
+  tab.click(hour_tab("5 pm"))
+  wait(1s)
+  foreseen = (colors(tab, square, spots), writing(square))
+  expect sky_words() == "Only foreseen: 5 pm" and foreseen.1.has("D8 7 ! +1")
+
+  tab.click("Back to now")
+  for _ in 0..5 { pour_at(tab, 5) }
+  expect (colors(tab, square, spots), writing(square)) == foreseen and sky_words() == ""
+
+  pour_at(tab, 5)
+  expect writing(square) != foreseen.1
+  tab.click(hour_tab("5 pm"))
+  wait(1s)
+  expect (colors(tab, square, spots), writing(square)) == foreseen and sky_words() == "Past: 5 pm"
 }

@@ -2,13 +2,19 @@
 import ./picture/cone { flavor_of }
 import ./play
 import ./rules/game { Side, leftmost_tilt, rightmost_tilt, scoop_size }
-import ./rules/grid { spot_name }
+import ./rules/grid { column_name, spot_name }
 import ./setup { Setup }
-import ./wording { doomed_tables, epilogue, forecast }
+import ./wording { doomed_tables, epilogue, forecast, visit_title }
 
 pub view Turn() {
-  <section class="turn" tabindex="-1">
-    if play.game.winner() is some(winner) { <Ending winner={winner}/> } else { <Round/> }
+  <section id="turn" class="turn" tabindex="-1">
+    if play.is_visiting {
+      <Visit/>
+    } else if play.game.winner() is some(winner) {
+      <Ending winner={winner}/>
+    } else {
+      <Round/>
+    }
   </section>
 }
 
@@ -43,6 +49,24 @@ view Round() {
   </button>
 }
 
+view Visit() {
+  is_past = play.seen.round < play.game.round
+
+  <hgroup>
+    <h2 aria-live="polite">{visit_title(play.seen, play.game)}</h2>
+    <p>
+      if is_past {
+        "As it was, just before the scoop dropped."
+      } else {
+        "If the cone keeps to {column_name(play.seen.tilt)}, and no board moves."
+      }
+    </p>
+  </hgroup>
+  <Forecast/>
+  <p class="controls"></p>
+  <button class="primary go" on.click={play.back_to_now()}>"Back to now"</button>
+}
+
 view TiltSlider() {
   <input
     class="controls"
@@ -73,12 +97,12 @@ view Cart() {
 
 view Forecast() {
   outcome = play.preview else return
-  round = play.game.round
-  spoils = not doomed_tables(play.game.square, outcome).is_empty()
+  round = play.seen.round
+  spoils = not doomed_tables(play.seen.square, outcome).is_empty()
 
   <p class="forecast" class.spoils={spoils} role="status">
-    <b>"{scoop_size(round)} units of {flavor_of(round).name} on {spot_name(play.game.tilt)}"</b>
-    <span>{forecast(play.game, outcome)}</span>
+    <b>"{scoop_size(round)} units of {flavor_of(round).name} on {spot_name(play.seen.tilt)}"</b>
+    <span>{forecast(play.seen, outcome)}</span>
   </p>
 }
 
@@ -96,8 +120,10 @@ view Ending(winner: Side) {
     }
   </h2>
   <p class="forecast" role="status">{epilogue(play.game)}</p>
-  <button class="primary go" on.click={play.start(chosen)}>"Play again"</button>
+
+  // The second click of a pair on Back to now would throw the game away.
+  <button class="primary go" on.click={if event.click_count < 2 { play.start(chosen) }}>"Play again"</button>
   if chosen.rival != :friend {
-    <button on.click={play.start(Setup { ..chosen, side: other_side })}>"Swap sides"</button>
+    <button on.click={if event.click_count < 2 { play.start(Setup { ..chosen, side: other_side }) }}>"Swap sides"</button>
   }
 }

@@ -13,6 +13,10 @@ pub fn hour(round: Int) -> Text {
   if round == 0 { "noon" } else { "{round} pm" }
 }
 
+pub fn visit_title(visit: Game, now: Game) -> Text {
+  "{if visit.round < now.round { "Past" } else { "Only foreseen" }}: {hour(visit.round)}"
+}
+
 fn listed(items: [Text]) -> Text {
   last = items.last() else return ""
   if items.size == 1 { last } else { "{items[..items.size - 1].join(", ")} and {last}" }

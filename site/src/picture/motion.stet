@@ -19,6 +19,9 @@ pub data Scene {
   // While a scoop drops, this runs ahead of the game's own square.
   square: Square,
   tints: List<Color>,
+  // Another hour than the present has a caption that names it.
+  caption: Text?,
+  is_foreseen: Bool,
   drop: Drop,
   preview: Spill?,
   marked: Line?,
@@ -36,6 +39,7 @@ pub data Motion {
   regrown: F64 = 1,
   sweeper: Point = sweeper_post,
   depths: List<F64> = List.filled(spot_count, 0.0),
+  tints: List<Color> = List.filled(spot_count, Color(0xffffff)),
 }
 
 // With `is_still`, for people who ask for less motion, everything jumps to its place.
@@ -52,6 +56,9 @@ pub fn Motion.advance(edit self, scene: Scene, seconds: F64, is_still: Bool) {
   @fallen = if scene.drop == :falling { min(@fallen + fall, 1.0) } else { 0.0 }
   for spot, stone in scene.square {
     @depths[spot] = between(@depths[spot], F64(stone.cream), quick)
+
+    // Cream that's shrinking away keeps the color that it had.
+    if stone.cream > 0 { @tints[spot] = scene.tints[spot] }
   }
 }
 

@@ -1,11 +1,12 @@
 // Puts the picture together, from the back to the front.
+import browser
 import ../rules/boards { Move }
 import ../rules/grid { Spot, spot_count }
 import ../rules/square { Square, table_number }
 import ./cone { draw_aim, draw_cone, draw_falling_scoop, draw_splash, flavor_of }
 import ./cream { draw_cream }
 import ./furniture { draw_planter, draw_swirl, draw_table }
-import ./layout { Point, center_of }
+import ./layout { Point, center_of, picture_height, picture_width }
 import ./motion { Motion, Scene }
 import ./paving { draw_paving, draw_stone_outline }
 import ./pen { Pen }
@@ -19,7 +20,7 @@ pub fn draw_scene(pen: Pen, scene: Scene, motion: Motion) {
   draw_paving(pen, scene.square, scene.marked)
   draw_cone(pen, motion.lean, game.round, motion.regrown, motion.seconds)
   pen.at(Point { x: 360, y: 308 }, () => draw_cart(pen, game.boards.in_cart()))
-  draw_cream(pen, scene.square, game.boards.standing, motion.depths, scene.tints)
+  draw_cream(pen, scene.square, game.boards.standing, motion.depths, motion.tints)
   if scene.preview is some(outcome) {
     draw_ghost(pen, scene.square, outcome, flavor_of(game.round).color(), motion.seconds)
   }
@@ -33,6 +34,20 @@ pub fn draw_scene(pen: Pen, scene: Scene, motion: Motion) {
   draw_boards(pen, scene)
   draw_depths(pen, scene.square, scene.preview?.after else scene.square)
   draw_flight(pen, scene, motion)
+  if scene.caption is some(words) { draw_caption(pen, words, scene.is_foreseen) }
+}
+
+// A frame goes round the whole picture, and is dashed for an hour that may never come.
+fn draw_caption(pen: Pen, words: Str, is_foreseen: Bool) {
+  (ink, width) = if is_foreseen { ("#5b3fb0", 380.0) } else { ("#7a4a21", 230.0) }
+  pen.context.save()
+  if is_foreseen { pen.context.set_line_dash([22.0, 24.0]) }
+  pen.context.begin_path()
+  pen.context.round_rect(4, 4, picture_width - 8.0, picture_height - 8.0, [20.0])
+  pen.stroke(ink, 10)
+  pen.context.restore()
+  pen.box(ink, 0, 0, width, 60, radius: 16)
+  pen.words("#ffffff", words, width / 2.0, 32, 30)
 }
 
 fn draw_flight(pen: Pen, scene: Scene, motion: Motion) {

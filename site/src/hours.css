@@ -1,0 +1,13 @@
+.day { display: grid; grid-template-columns: 8.5rem minmax(0, 1fr); align-items: center; gap: 0.3rem }
+h2 { display: grid; margin: 0; font-size: 1rem }
+h2 small { font: 0.8rem var(--font-sans) }
+
+b { display: grid; place-items: center; width: 100%; height: 1.9rem; border-radius: 1.2rem 1.2rem 0.4rem 0.4rem }
+.past { filter: saturate(0.35) }
+b + small { padding: 0 0.25rem; border-radius: 0.6rem; font-size: 0.8rem; line-height: 1.3; white-space: nowrap }
+.now { background: var(--ink); color: white }
+
+@media (width < 56rem) {
+  .day { grid-template-columns: minmax(0, 1fr) }
+  h2 { display: flex; align-items: baseline; justify-content: space-between }
+}
