@@ -99,6 +99,15 @@ pub fn look_at(round: Int) {
 
 pub fn back_to_now() { @afternoon.back_to_now() }
 
+// The page's cone doesn't tilt again, so its sweeper gets another try at the same scoop.
+pub fn play_from_here() {
+  if @seen.round >= @game.round { return }
+  @afternoon.play_from_here()
+  if not @chosen.is_person(:cone) { @afternoon.lock_tilt() }
+  @shown = copy @game.square
+  @tints = tints_after(@afternoon.played)
+}
+
 action rival_turn() {
   restart if running
 
@@ -154,7 +163,8 @@ fn end_round() {
   @drop = :waiting
   winner = @game.winner() else return rival_turn()
   sound.jingle()
-  if @chosen.rival != :friend and winner == @chosen.side { setup.record_win(@chosen) }
+  has_won = @chosen.rival != :friend and winner == @chosen.side
+  if has_won and not @afternoon.has_gone_back { setup.record_win(@chosen) }
 }
 
 fn show_spreading(waves: List<List<Flow>>) {

@@ -197,4 +197,6 @@ test "an hour's stones, previews and colors are the same before it, in it and af
   tab.click(hour_tab("5 pm"))
   wait(1s)
   expect (colors(tab, square, spots), writing(square)) == foreseen and sky_words() == "Past: 5 pm"
+  tab.click("Play from here")
+  expect (colors(tab, square, spots), writing(square)) == foreseen and sky_words() == ""
 }

@@ -63,8 +63,15 @@ view Visit() {
     </p>
   </hgroup>
   <Forecast/>
-  <p class="controls"></p>
-  <button class="primary go" on.click={play.back_to_now()}>"Back to now"</button>
+  <p id="cost" class="controls cost">
+    if is_past { "Playing from here forgets this round’s moves and all later rounds. A game that has gone back earns no star." }
+  </p>
+  <div class="ways">
+    <button class="primary go" on.click={play.back_to_now()}>"Back to now"</button>
+    if is_past {
+      <button class="go" aria-describedby="cost" on.click={play.play_from_here()}>"Play from here"</button>
+    }
+  </div>
 }
 
 view TiltSlider() {
@@ -115,6 +122,7 @@ view Ending(winner: Side) {
       "Well played, both"
     } else if chosen.side == winner {
       "You win!"
+      if play.afternoon.has_gone_back { <small>" No star, since you went back."</small> }
     } else {
       "Not this time"
     }

@@ -9,6 +9,7 @@ pub type Afternoon {
   // The game just before each scoop that has dropped.
   pub readonly played: List<Game> = [],
   pub readonly visit: Game? = none,
+  pub readonly has_gone_back: Bool = false,
 }
   // Every round so far is kept, and each led to the next, and the last to the game as it stands.
   claim @played.size == @game.round and is_run(@played, @game)
@@ -86,7 +87,7 @@ pub fn Afternoon.put_boards_back(edit self) {
 
 pub fn Afternoon.drop_scoop(edit self) {
   claim if old @visit is none and old @game.turn() == some(:sweeper) {
-    @played == old @played + [old @game]
+    @played == old @played + [old @game] and @has_gone_back == old @has_gone_back
   } else {
     identical(self, old self)
   }
@@ -94,4 +95,28 @@ pub fn Afternoon.drop_scoop(edit self) {
   if @visit is not none or @game.turn() != :sweeper { return }
   @played.push(@game)
   @game.drop_scoop()
+}
+
+// Returns to the start of the round that's being looked at. Does nothing unless that's an earlier
+// one.
+pub fn Afternoon.play_from_here(edit self) {
+  claim if old @visit is some(hour) and hour.round < old @game.round {
+    @game.is_same_round(hour)
+      and @game.tilt == hour.tilt
+      and @game.boards.standing == hour.boards.at_start
+      and @game.turn() == some(:cone)
+      and @played == (old @played)[..hour.round]
+      and @visit is none
+      and @has_gone_back
+  } else {
+    identical(self, old self)
+  }
+
+  var hour = copy @visit else return
+  if hour.round > @game.round { return }
+  hour.restart_round()
+  @played.truncate(hour.round)
+  @game = hour
+  @visit = none
+  @has_gone_back = true
 }

@@ -1,16 +1,22 @@
 import random
 import ./helpers { gap }
 import ./plazas { Plaza }
-import ./rivals { sweeper_moves }
+
+// Tries a few moves, most of them in the scoop's way. Some are refused.
+fn sweep(edit afternoon: Afternoon, edit rng: random.Rng) {
+  flows = afternoon.game.preview().waves.flatten()
+  for _ in 0..rng.below(4) {
+    from = afternoon.game.boards.standing.get(rng.below(8))
+    to = flows.get(rng.below(flows.size + 5))?.gap()
+    afternoon.move_board(Move { from, to }) catch _ { continue }
+  }
+}
 
 // Plays a round at a random tilt, and returns the game as it was when the scoop dropped.
 fn play_round(edit afternoon: Afternoon, edit rng: random.Rng) -> Game {
   afternoon.aim(1 + rng.below(9))
   afternoon.lock_tilt()
-  if rng.below(2) == 0 {
-    for move in sweeper_moves(afternoon.game) { afternoon.move_board(move) }
-  }
-
+  sweep(edit afternoon, edit rng)
   before_the_drop = copy afternoon.game
   afternoon.drop_scoop()
   before_the_drop
@@ -37,9 +43,7 @@ test "a later hour is what play then gives" (seed: u32, is_locked: Bool) {
   afternoon.aim(1 + rng.below(9))
   if is_locked {
     afternoon.lock_tilt()
-    if afternoon.game.turn() is not none {
-      for move in sweeper_moves(afternoon.game) { afternoon.move_board(move) }
-    }
+    sweep(edit afternoon, edit rng)
   }
 
   var game = copy afternoon.game
@@ -72,4 +76,30 @@ test "nothing can be played until the present hour is chosen again" {
   afternoon.drop_scoop()
   afternoon.look_at(0)
   expect afternoon == before
+}
+
+test "playing from an earlier hour is the game as that round began, at its scoop's tilt" (
+  seed: u32,
+) {
+  set_time_limit(120s)
+  var rng = random.new(seed), afternoon = Afternoon(Plaza.all[seed % 3].square())
+  var beginnings = List<Afternoon>()
+  while afternoon.game.winner() is none {
+    var beginning = copy afternoon
+    beginning.aim(play_round(edit afternoon, edit rng).tilt)
+    beginnings.push(beginning)
+  }
+
+  round = rng.below(beginnings.size)
+  afternoon.look_at(round)
+  afternoon.play_from_here()
+  expect afternoon == Afternoon { ..beginnings[round], has_gone_back: true }
+}
+
+test "nobody can play from an hour that's only foreseen" {
+  var afternoon = Afternoon(Plaza.piazza.square())
+  afternoon.look_at(3)
+  afternoon.play_from_here()
+  afternoon.back_to_now()
+  expect afternoon == Afternoon(Plaza.piazza.square())
 }

@@ -119,6 +119,15 @@ pub fn Game.put_boards_back(edit self) {
   @boards.put_back()
 }
 
+// Goes back to the cone's turn in this round, at the same tilt.
+pub fn Game.restart_round(edit self) {
+  claim @is_same_round(old self) and @tilt == old @tilt
+  claim @boards.standing == old @boards.at_start and @turn() != some(:sweeper)
+
+  @boards.put_back()
+  @next_side = :cone
+}
+
 // Ends the sweeper's turn, and with it the round.
 pub fn Game.drop_scoop(edit self) {
   spec promised = (old self).preview()
