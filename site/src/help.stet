@@ -41,6 +41,28 @@ pub view Help(on.close) {
       "go over, so each hint says how soon that could be, if the whole line stood now and the cone "
       "kept pouring in one place. A line that takes several rounds to build may give way sooner."
     </p>
+    <h3>"The outlook"</h3>
+    <p>
+      "This says how the game would end if the cone kept to one tilt and no board moved, and under "
+      "each clean table is the hour when it would be spoiled. The sharpest tilt wins soonest or, if "
+      "none wins, leaves the fewest tables clean. Ties go to the leftmost. In the cone’s turn the "
+      "outlook follows the present tilt, and a button aims at the sharpest. Once the tilt is locked, "
+      "this scoop lands there, and the outlook follows the sharpest after that."
+    </p>
+    <h3>"Other hours"</h3>
+    <p>
+      "Choose a scoop under the picture to see the square just before it drops: an earlier hour as "
+      "it was, or a later one as the outlook foresees it, up to the game’s end. By keyboard, Tab to "
+      "the row and use the arrows. You can look whenever no scoop is dropping and your rival on the "
+      "page isn’t moving. Looking changes nothing, and nothing can be played until you press "
+      <b>"Back to now"</b>", Escape or the present hour."
+    </p>
+    <p>
+      <b>"Play from here "</b>
+      "returns to the start of an earlier round, even after the game is over, and forgets that "
+      "round’s moves and all later rounds. The cone may then tilt again, but the page’s cone stays "
+      "locked where it was. A game that has gone back earns no star, though stars already won stay."
+    </p>
     <details><summary>"Keys"</summary><shortcuts.Sheet commands={keys.commands}/></details>
     <footer><button class="primary" on.click={on.close()}>"Back to the square"</button></footer>
   </dialog.Dialog>

@@ -131,3 +131,12 @@ test "the whole page fits a laptop, and a phone shows the hours with the picture
   tab.tap(hour_tab("7 pm"))
   expect tab.bounding_box(css(".day")) == row and not tab.overflows_horizontally(css("html"))
 }
+
+test "the help explains the hours, and closing it by Escape stays in the hour" {
+  tab = open_page()
+  tab.click(hour_tab("2 pm"))
+  tab.click("How to play")
+  for topic in ["The outlook", "Other hours", "Play from here"] { expect tab.is_visible(topic) }
+  tab.press("escape")
+  expect not tab.is_visible("Other hours") and tab.is_visible("Only foreseen: 2 pm")
+}
