@@ -2,7 +2,7 @@
 h2 { display: grid; margin: 0; font-size: 1rem }
 h2 small { font: 0.8rem var(--font-sans) }
 
-b { display: grid; place-items: center; width: 100%; height: 1.9rem; border-radius: 1.2rem 1.2rem 0.4rem 0.4rem }
+b { display: grid; place-items: center; width: 100%; height: 1.9rem; border-radius: 1.2rem 1.2rem 0.4rem 0.4rem; box-shadow: inset 0 0 0 1px #3f243826 }
 .past { filter: saturate(0.35) }
 b + small { padding: 0 0.25rem; border-radius: 0.6rem; font-size: 0.8rem; line-height: 1.3; white-space: nowrap }
 .now { background: var(--ink); color: white }

@@ -9,6 +9,6 @@ p { margin: 0 }
 .spoils { background: #ffe6e6; color: #8f1515 }
 .cart { display: flex; align-items: center; justify-content: space-between }
 .go { min-height: 2.6rem; font-size: 1rem; font-weight: 700 }
-.cost { font-size: 0.8rem; line-height: 1rem }
+.cost { height: auto; min-height: 2rem; font-size: 0.8rem; line-height: 1rem }
 .ways { display: grid; grid-auto-columns: 1fr; grid-auto-flow: column; gap: 0.45rem }
 h2 small { font: 0.8rem var(--font-sans) }
