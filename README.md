@@ -52,7 +52,8 @@ soonest or, if none wins, leaves the fewest tables clean. Ties go to the leftmos
 totals just before it drops, with its tilt, boards, preview and forecast. An earlier hour is as it
 was when *Let it drop* was pressed, and a later one follows the outlook. The picture says which
 it's showing. Meanwhile the hints and the outlook are hidden, and nothing can be played. *Back to
-now*, Escape or the present hour returns.
+now*, Escape or the present hour returns. While the row has the focus, the left and right arrows
+step through the hours, and Escape hands them back to the game.
 
 No hour can be chosen while a scoop drops or the page makes its move, and nor can one after the
 game's end, real or foreseen. So a finished game has no present hour in the row.
@@ -81,10 +82,10 @@ and none covers the drawing (site/src/picture) or the controls (site/src).
   neighbor that's picked is a lowest one that the stone can spill to.
 - Only tested, against a separate model on random squares: that a whole spill keeps to that order,
   with no stone missing its turn, and that ties go down, left, right and then up.
-- Only tested, on the page: that the square being drawn is the game's own whenever no scoop is
-  dropping, which every page test checks after each event. That the canvas's numbers give each
-  stone's depth and its preview, through a whole game in each square. That cream is painted on just
-  the paving and drains that have it, at the end of one game.
+- Only tested, on the page: that the square drawn for the present hour is the game's own whenever no
+  scoop is dropping, which every page test checks after each event. That the canvas's numbers give
+  each stone's depth and its preview, through a whole game in each square. That cream is painted on
+  just the paving and drains that have it, at the end of one game.
 
 **A line that's suggested as complete really separates the cream from its tables.**
 - Proved, of every suggested line on the game's own square: every walk to one of its tables or gold
@@ -110,10 +111,31 @@ and none covers the drawing (site/src/picture) or the controls (site/src).
 **The sweeper wins by keeping half the tables clean until sunset.**
 - Proved: the sweeper wins exactly then, and the cone exactly when fewer than half are clean. No
   drop cleans a table. At most five boards stand, no two in one gap, and at most two are new since
-  the round began. The tilt only changes in the cone's turn, and the boards in the sweeper's. A move
-  shifts just the board that it names, and *Take back* restores the boards as the round began.
+  the round began. *Play from here* aside, the tilt only changes in the cone's turn, and the boards
+  in the sweeper's. A move shifts just the board that it names, and *Take back* restores the boards
+  as the round began.
 - Only tested: that a fair move is accepted, which spare board *Build* takes, and that either side
   can beat the page in each square.
+
+**Any hour that's shown is exactly what play gives.**
+- Proved: an earlier hour is the game as it was when its scoop dropped. A later one is an hour of
+  the present outlook, in which each square and drains' count is what the scoop before it leaves,
+  with the boards as they stand, at the outlook's tilt, after any locked scoop. The outlook stops
+  just when the game would. Every hour before that end can be looked at, and none after it.
+- Proved: no steady pour is sharper than the sharpest tilt's, and none to its left is as sharp.
+- Proved: *Play from here* gives the cone's turn in the earlier round, with its cream, totals and
+  tilt, and its boards as it began. It keeps just the rounds before it, and marks the game as having
+  gone back, which nothing but a new game clears.
+- Only tested, against a separate model in random games: the hour of the cone's win, and each
+  table's hour, as they're read off the outlook.
+- Only tested, on the page, by the examples in the tests: that the words, tables, totals and canvas
+  give the chosen hour, that the page's cone is locked again after going back, and who gets a star.
+
+**Looking at other hours never changes the game.**
+- Proved: choosing an hour, or coming back, changes only which hour is shown. Meanwhile, tilting,
+  locking, moving a board, taking back and dropping all leave the game as it was.
+- Only tested, on the page: that no hour can be chosen while a scoop drops or the page moves, which
+  every page test checks after each event, and that keys which choose an hour don't also tilt.
 
 Page tests play by mouse, touch and keyboard, and read back the forecast, the hints, the totals and
 some of the canvas's pixels. They get the canvas's words and their places from the pen that writes
@@ -122,6 +144,8 @@ over or too faint to read. No test listens to the sounds.
 
 ## Stet's parts
 
-The page uses the starter's look, icons, and the dialog, toasts and shortcuts widgets. It leaves out
-extra/undo, since the rules already keep the boards as the round began, which is all that *Take
-back* needs. The new game's choices are pressed buttons and not tabs, since they switch no panel.
+The page uses the starter's look, icons, and the dialog, toasts, shortcuts and tabs widgets. The
+hours are tabs, with the picture as their panel. It leaves out extra/undo, since the rules already
+keep the boards as the round began, which is all that *Take back* needs, and since an earlier hour
+has to be read without undoing anything. The new game's choices are pressed buttons and not tabs,
+since they switch no panel.
