@@ -128,8 +128,9 @@ and none covers the drawing (site/src/picture) or the controls (site/src).
   gone back, which nothing but a new game clears.
 - Only tested, against a separate model in random games: the hour of the cone's win, and each
   table's hour, as they're read off the outlook.
-- Only tested, on the page, by the examples in the tests: that the words, tables, totals and canvas
-  give the chosen hour, that the page's cone is locked again after going back, and who gets a star.
+- Only tested, on the page, by the examples in the tests: that the words name the right tilts and
+  endings, that the tables, totals and canvas give the chosen hour, that the page's cone is locked
+  again after going back, and who gets a star.
 
 **Looking at other hours never changes the game.**
 - Proved: choosing an hour, or coming back, changes only which hour is shown. Meanwhile, tilting,
