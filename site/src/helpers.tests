@@ -68,7 +68,9 @@ pub fn pour_at(tab: BrowserTab, tilt: Int) {
 pub fn hour_tab(hour: Str) -> Text { css(".day button", showing: hour) }
 
 // The hours that can be chosen.
-pub fn open_hours(tab: BrowserTab) -> Text { tab.texts(css(".day button:enabled small")).join(", ") }
+pub fn open_hours(tab: BrowserTab) -> Text {
+  tab.texts(css(".day button:enabled small")).join(", ")
+}
 
 pub fn outlook(tab: BrowserTab) -> List<Text> { tab.texts(css(".prospect, .sharpest span")) }
 

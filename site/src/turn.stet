@@ -64,12 +64,16 @@ view Visit() {
   </hgroup>
   <Forecast/>
   <p id="cost" class="controls cost">
-    if is_past { "Playing from here forgets this round’s moves and all later rounds. A game that has gone back earns no star." }
+    if is_past {
+      "Playing from here forgets this round’s moves and all later rounds. A game that has gone back earns no star."
+    }
   </p>
   <div class="ways">
     <button class="primary go" on.click={play.back_to_now()}>"Back to now"</button>
     if is_past {
-      <button class="go" aria-describedby="cost" on.click={play.play_from_here()}>"Play from here"</button>
+      <button class="go" aria-describedby="cost" on.click={play.play_from_here()}>
+        "Play from here"
+      </button>
     }
   </div>
 }
@@ -130,8 +134,14 @@ view Ending(winner: Side) {
   <p class="forecast" role="status">{epilogue(play.game)}</p>
 
   // The second click of a pair on Back to now would throw the game away.
-  <button class="primary go" on.click={if event.click_count < 2 { play.start(chosen) }}>"Play again"</button>
+  <button class="primary go" on.click={if event.click_count < 2 { play.start(chosen) }}>
+    "Play again"
+  </button>
   if chosen.rival != :friend {
-    <button on.click={if event.click_count < 2 { play.start(Setup { ..chosen, side: other_side }) }}>"Swap sides"</button>
+    <button
+      on.click={if event.click_count < 2 { play.start(Setup { ..chosen, side: other_side }) }}
+    >
+      "Swap sides"
+    </button>
   }
 }
