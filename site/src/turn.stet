@@ -132,16 +132,8 @@ view Ending(winner: Side) {
     }
   </h2>
   <p class="forecast" role="status">{epilogue(play.game)}</p>
-
-  // The second click of a pair on Back to now would throw the game away.
-  <button class="primary go" on.click={if event.click_count < 2 { play.start(chosen) }}>
-    "Play again"
-  </button>
+  <button class="primary go" on.click={play.start(chosen)}>"Play again"</button>
   if chosen.rival != :friend {
-    <button
-      on.click={if event.click_count < 2 { play.start(Setup { ..chosen, side: other_side }) }}
-    >
-      "Swap sides"
-    </button>
+    <button on.click={play.start(Setup { ..chosen, side: other_side })}>"Swap sides"</button>
   }
 }
