@@ -33,8 +33,23 @@ that takes several rounds to build, and it's given even if the cone would have w
 tilt is locked, a hint warns instead if this scoop would get in before the line can be finished.
 
 The arrow keys tilt the cone or pick a stone, W, A, S and D stand or lift a board on that stone's
-sides, E ends a turn and Z takes it back. The browser remembers your last choices and your wins,
-but a reload starts the game afresh.
+sides, E ends a turn and Z takes it back.
+
+## Coming back
+
+The browser keeps your game, as it keeps your stars, your last choices and the mute setting. Reload
+the page or open it later, and the game that you last played carries on at its present hour and
+turn, with its earlier hours. The page briefly says "Welcome back" and the hour, unless it's still
+noon or the game is over. A finished game comes back finished, and one that has gone back still
+earns no star. *Start*, *Play again* and *Swap sides* each replace the kept game.
+
+- A scoop that was still dropping is back in the cone, and waits for *Let it drop* again.
+- If the page was making its move, it finishes that same move.
+- Each tab plays its own game, and the one that changed last is kept. Looking isn't a change.
+- If there's no kept game, or it can't be read or breaks the rules, a new one begins with your last
+  choices, and your stars stay.
+- If the browser won't keep the game, you can still play, and aren't warned at each move. A browser
+  that's killed may lose the last minute's moves.
 
 ## The whole afternoon
 
