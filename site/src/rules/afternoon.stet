@@ -1,6 +1,6 @@
 // A game together with its earlier hours, and the other hour that's being looked at, if any.
 import ./boards { Move, Refusal }
-import ./game { Game, Tilt, is_run }
+import ./game { Choices, Game, Tilt, is_run }
 import ./outlook { outlook_of }
 import ./square { Square }
 
@@ -119,4 +119,31 @@ pub fn Afternoon.play_from_here(edit self) {
   @game = hour
   @visit = none
   @has_gone_back = true
+}
+
+// What's kept of an afternoon. It has no cream, since the rules work that out again.
+pub data Diary { played: List<Choices>, present: Choices, has_gone_back: Bool }
+
+pub fn Afternoon.diary(self) -> Diary {
+  Diary {
+    played: @played.map(hour => hour.choices()),
+    present: @game.choices(),
+    has_gone_back: @has_gone_back,
+  }
+}
+
+// Plays a diary through on the square where it began. This is none if it breaks the rules.
+pub fn Diary.replay(self, take square: Square) -> Afternoon? {
+  require square.sum(stone => stone.cream) == 0
+
+  var game = Game(square), played = List<Game>()
+  for choices in @played {
+    game.redo(choices) catch _ { return none }
+    if game.turn() != :sweeper { return none }
+    played.push(game)
+    game.drop_scoop()
+  }
+
+  game.redo(@present) catch _ { return none }
+  Afternoon { game, played, has_gone_back: @has_gone_back }
 }

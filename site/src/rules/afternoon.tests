@@ -1,4 +1,5 @@
 import random
+import ./grid { Gap }
 import ./helpers { gap }
 import ./plazas { Plaza }
 
@@ -102,4 +103,55 @@ test "nobody can play from an hour that's only foreseen" {
   afternoon.play_from_here()
   afternoon.back_to_now()
   expect afternoon == Afternoon(Plaza.piazza.square())
+}
+
+fn expect_to_replay(afternoon: Afternoon, plaza: Plaza) {
+  expect afternoon.diary().replay(plaza.square()) == Afternoon { ..afternoon, visit: none }
+}
+
+test "a diary gives back the same afternoon at every step, at its present hour" (seed: u32) {
+  set_time_limit(120s)
+  plaza = Plaza.all[seed % 3]
+  var rng = random.new(seed), afternoon = Afternoon(plaza.square())
+  while afternoon.game.winner() is none {
+    afternoon.aim(1 + rng.below(9))
+    expect_to_replay(afternoon, plaza)
+    afternoon.lock_tilt()
+    sweep(edit afternoon, edit rng)
+    expect_to_replay(afternoon, plaza)
+    afternoon.drop_scoop()
+  }
+
+  afternoon.look_at(rng.below(afternoon.game.round))
+  expect_to_replay(afternoon, plaza)
+  afternoon.play_from_here()
+  expect_to_replay(afternoon, plaza)
+}
+
+// Whether these rounds can be replayed. The last of them is the present one.
+fn can_replay(rounds: [Choices], plaza: Plaza = :piazza) -> Bool {
+  last = rounds.size - 1
+  diary = Diary { played: rounds[..last], present: rounds[last], has_gone_back: false }
+  diary.replay(plaza.square()) is not none
+}
+
+fn locked(boards: [Gap], tilt: Tilt = 5) -> Choices { Choices { tilt, is_locked: true, boards } }
+
+test "a diary whose boards break the rules is refused" {
+  row = "B C D E F G".words().list().map(column => gap("{column}1", "{column}2"))
+  expect can_replay([locked(row[..2]), locked(row[..4]), locked(row[..5])])
+  expect not can_replay([locked(row[..2]), locked(row[..4]), locked(row)])
+  expect not can_replay([locked(row[..3])])
+  expect not can_replay([locked(row[..3]), locked(row[..3])])
+  expect not can_replay([locked([row[0], row[0]])])
+  expect not can_replay([locked([gap("A1", "B1")])])
+  expect not can_replay([Choices { ..locked(row[..1]), is_locked: false }])
+}
+
+test "a diary is refused if a scoop drops unlocked, after the cone has won or after sunset" {
+  expect not can_replay([Choices { ..locked([]), is_locked: false }, locked([])])
+  expect can_replay(List.filled(7, locked([], tilt: 7)), plaza: :steps)
+  expect not can_replay(List.filled(8, locked([], tilt: 7)), plaza: :steps)
+  expect can_replay(List.filled(9, locked([], tilt: 1)))
+  expect not can_replay(List.filled(10, locked([], tilt: 1)))
 }

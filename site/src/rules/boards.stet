@@ -59,5 +59,13 @@ pub fn Boards.allows(self, move: Move) -> Bool {
   true
 }
 
+// Stands just these boards, in this order, if the round's moves could have left them so.
+pub fn Boards.arrange(edit self, gaps: [Gap]) {
+  if gaps.size > board_count { fail Refusal.cart_empty }
+  if gaps.any(gap => gaps.count(other => other == gap) > 1) { fail Refusal.no_room }
+  if newly_placed(gaps, @at_start) > moves_per_round { fail Refusal.out_of_moves }
+  @standing = gaps
+}
+
 pub fn Boards.put_back(edit self) { @standing = copy @at_start }
 pub fn Boards.begin_round(edit self) { @at_start = copy @standing }

@@ -1,6 +1,6 @@
 // One afternoon. In each round the cone tilts, the sweeper moves boards, and a scoop drops.
 import ./boards { Boards, Move, Refusal, moves_per_round }
-import ./grid { spot_count }
+import ./grid { Gap, spot_count }
 import ./spill { Spill, pour }
 import ./square {
   Square, Units, clean_count, fits_board, has_dry_planters, table_count, total_cream,
@@ -126,6 +126,22 @@ pub fn Game.restart_round(edit self) {
 
   @boards.put_back()
   @next_side = :cone
+}
+
+// All that the two sides have decided in a round.
+pub data Choices { tilt: Tilt, is_locked: Bool, boards: List<Gap> }
+
+pub fn Game.choices(self) -> Choices {
+  Choices { tilt: @tilt, is_locked: @next_side == :sweeper, boards: @boards.standing }
+}
+
+// Makes a round's choices again, all at once.
+pub fn Game.redo(edit self, choices: Choices) {
+  if not choices.is_locked and choices.boards != @boards.at_start { fail Refusal.wrong_turn }
+  if not choices.boards.all(gap => fits_board(@square, gap)) { fail Refusal.no_room }
+  @boards.arrange(choices.boards)
+  @tilt = choices.tilt
+  @next_side = if choices.is_locked { :sweeper } else { :cone }
 }
 
 // Ends the sweeper's turn, and with it the round.
