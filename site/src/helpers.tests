@@ -53,6 +53,11 @@ pub fn color_now(tab: BrowserTab, x: F64, y: F64) -> Text {
   "{found.r.hex(2)}{found.g.hex(2)}{found.b.hex(2)}"
 }
 
+pub fn lock_at(tab: BrowserTab, tilt: Int) {
+  tab.type("Tilt", "{tilt}")
+  tab.click("Lock the tilt")
+}
+
 pub fn let_it_drop(tab: BrowserTab) {
   tab.click("Let it drop")
   wait(5s)
@@ -63,6 +68,13 @@ pub fn pour_at(tab: BrowserTab, tilt: Int) {
   tab.click("Lock the tilt")
   if tab.is_disabled("Let it drop") { wait(3s) }
   let_it_drop(tab)
+}
+
+pub fn stars(tab: BrowserTab) -> Int {
+  tab.click("New game")
+  count = tab.count(css(".won"))
+  tab.click("Cancel")
+  count
 }
 
 pub fn hour_tab(hour: Str) -> Text { css(".day button", showing: hour) }

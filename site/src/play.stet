@@ -9,12 +9,24 @@ import ./rules/game { Game, Tilt, leftmost_tilt, rightmost_tilt, upright }
 import ./rules/outlook { outlook_of }
 import ./rules/rivals { best_tilts, sweeper_moves }
 import ./rules/square { Square }
-import ./setup { Setup }
+import ./setup { KeptGame, Setup }
 import ./sound
 import ./wording
 
-pub var chosen = setup.latest()
-pub var afternoon = Afternoon(@chosen.plaza.square())
+var opening = game_to_open()
+
+// The kept game or, if there's none that can be played, a new one with the last choices.
+fn game_to_open() -> (Setup, Afternoon) {
+  if setup.kept_game() is some(kept)
+      and kept.diary.replay(kept.setup.plaza.square()) is some(resumed) {
+    return (kept.setup, resumed)
+  }
+
+  (setup.latest(), Afternoon(setup.latest().plaza.square()))
+}
+
+pub var chosen = @opening.0
+pub var afternoon = @opening.1
 pub var drop = Drop.waiting
 
 pub live game = @afternoon.game
@@ -24,8 +36,8 @@ pub live is_visiting = @afternoon.visit is not none
 pub live seen = @afternoon.visit else @game
 
 // The present square as it's drawn, and the color of the cream on each stone. No rule reads these.
-pub var shown: Square = @chosen.plaza.square()
-pub var tints = tints_after([])
+pub var shown: Square = @afternoon.game.square
+pub var tints = tints_after(@afternoon.played)
 
 tested claim if @drop == :waiting { @shown == @game.square }
 
@@ -57,6 +69,14 @@ tested claim @can_look or not @is_visiting
 pub live can_end_turn =
   @side_to_play is not none or (@game.turn() == :sweeper and @can_look and not @is_visiting)
 
+live to_keep = KeptGame { setup: @chosen, diary: @afternoon.diary() }
+
+task keep_game {
+  restart on @to_keep
+
+  setup.keep(@to_keep)
+}
+
 task open_first_game { rival_turn() }
 
 pub fn start(next: Setup) {
@@ -66,6 +86,9 @@ pub fn start(next: Setup) {
   @shown = next.plaza.square()
   @drop = :waiting
   setup.remember(next)
+
+  // This tab's game may be just as it was, while another tab's is the one that's kept.
+  keep_game.restart()
   rival_turn()
 }
 

@@ -1,7 +1,7 @@
 import test_tabs { BrowserTab, css, open_tab, wait }
 import ./helpers {
-  begin, cart, click_at, click_gap, forecast, has_board, hour_tab, ledger, let_it_drop, open_hours,
-  open_page, outlook, point, pour_at, scoop,
+  begin, cart, click_at, click_gap, forecast, has_board, hour_tab, ledger, let_it_drop, lock_at,
+  open_hours, open_page, outlook, point, pour_at, scoop, stars,
 }
 import ./rules/grid { spot_name }
 import ./rules/helpers as rule_helpers { at }
@@ -100,11 +100,6 @@ test "beating the page earns a star, for that rival and side alone" {
   expect tab.count(css(".won")) == 0
 }
 
-fn lock_at(tab: BrowserTab, tilt: Int) {
-  tab.type("Tilt", "{tilt}")
-  tab.click("Lock the tilt")
-}
-
 test "an earlier hour has its round's moves, and playing from it forgets them" {
   set_time_limit(120s)
   tab = open_page()
@@ -181,13 +176,6 @@ fn sweep_to_the_end(tab: BrowserTab) {
     let_it_drop(tab)
     mirror.drop_scoop()
   }
-}
-
-fn stars(tab: BrowserTab) -> Int {
-  tab.click("New game")
-  count = tab.count(css(".won"))
-  tab.click("Cancel")
-  count
 }
 
 test "going back costs the star, but looking doesn't, and a star that's won stays" {

@@ -1,6 +1,7 @@
 // The choices that begin a game, and what the browser remembers between visits.
 import json { Json }
 import storage
+import ./rules/afternoon { Diary }
 import ./rules/game { Side }
 import ./rules/plazas { Plaza }
 
@@ -28,3 +29,14 @@ pub fn record_win(setup: Setup) {
     if not it.wins.has(setup) { it.wins.push(setup) }
   })
 }
+
+// A game has its own setup, since another tab may have changed the last choices.
+pub data KeptGame { setup: Setup, diary: Diary }
+KeptGame is Json
+
+// It has its own key, so that a game that can't be read costs no stars. It's saved at every move,
+// which is too often to be told that the browser won't keep it.
+live kept = storage.slot<KeptGame?>("great-cone-game", none, shows_notice: false)
+
+pub fn kept_game() -> KeptGame? { @kept.value }
+pub fn keep(take game: KeptGame) { @kept.set(game) }

@@ -1,4 +1,5 @@
 // A game together with its earlier hours, and the other hour that's being looked at, if any.
+import json { Json }
 import ./boards { Move, Refusal }
 import ./game { Choices, Game, Tilt, is_run }
 import ./outlook { outlook_of }
@@ -123,6 +124,7 @@ pub fn Afternoon.play_from_here(edit self) {
 
 // What's kept of an afternoon. It has no cream, since the rules work that out again.
 pub data Diary { played: List<Choices>, present: Choices, has_gone_back: Bool }
+Diary is Json
 
 pub fn Afternoon.diary(self) -> Diary {
   Diary {

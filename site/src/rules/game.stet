@@ -1,4 +1,5 @@
 // One afternoon. In each round the cone tilts, the sweeper moves boards, and a scoop drops.
+import json { Json }
 import ./boards { Boards, Move, Refusal, moves_per_round }
 import ./grid { Gap, spot_count }
 import ./spill { Spill, pour }
@@ -130,6 +131,7 @@ pub fn Game.restart_round(edit self) {
 
 // All that the two sides have decided in a round.
 pub data Choices { tilt: Tilt, is_locked: Bool, boards: List<Gap> }
+Choices is Json
 
 pub fn Game.choices(self) -> Choices {
   Choices { tilt: @tilt, is_locked: @next_side == :sweeper, boards: @boards.standing }

@@ -1,4 +1,5 @@
 // Where the paving stones lie, and the gaps between them. Row 0 is the top one, under the cone.
+import json { Json }
 
 pub const columns = 11
 pub const rows = 8
@@ -39,6 +40,7 @@ pub fn neighbor(spot: Spot, direction: Direction) -> Spot? {
 
 // The joint between two stones, where a board can stand.
 pub data Gap { first: Spot, second: Spot } where first < second and are_neighbors(first, second)
+Gap is Json
 
 pub fn gap_between(a: Spot, b: Spot) -> Gap {
   require are_neighbors(a, b)

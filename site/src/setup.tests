@@ -1,0 +1,252 @@
+import test_tabs { BrowserTab, css, open_blank_tab, open_tab, role, wait }
+import ./helpers {
+  begin, cart, click_gap, color, has_board, hour_tab, ledger, let_it_drop, lock_at, open_hours,
+  open_page, outlook, pour_at, scoop, stars,
+}
+
+with test_tabs
+
+fn open_again() -> BrowserTab {
+  tab = open_tab("/")
+  tab.set_frame_rate(2)
+  tab
+}
+
+// The square, the hour and whose turn it is.
+fn moment(tab: BrowserTab) -> Text {
+  picture = tab.attribute(css("canvas"), "aria-label") else panic("the picture has no label")
+  hour = tab.texts(css(".day .now")).join("")
+  "{picture.cut(',').0} | {hour} | {tab.texts(css(".turn h2")).join("")}"
+}
+
+// The square, rival and side that New game offers.
+fn choices(tab: BrowserTab) -> Text {
+  tab.click("New game")
+  pressed = tab.texts(css(".choices [aria-pressed=true] b")).join(", ")
+  tab.click("Cancel")
+  pressed
+}
+
+fn play_to_two_pm() -> BrowserTab {
+  tab = open_page()
+  lock_at(tab, 1)
+  click_gap(tab, :piazza, "B2", "B3")
+  let_it_drop(tab)
+  lock_at(tab, 4)
+  click_gap(tab, :piazza, "E4", "E5")
+  click_gap(tab, :piazza, "G4", "G5")
+  let_it_drop(tab)
+  tab.type("Tilt", "9")
+  tab
+}
+
+fn has_three_boards(tab: BrowserTab) -> Bool {
+  has_board(tab, "B2", "B3") and has_board(tab, "E4", "E5") and has_board(tab, "G4", "G5")
+}
+
+test "a game carries on after a reload, and its earlier hours can be played from later" {
+  set_time_limit(180s)
+  tab = play_to_two_pm()
+  tab.reload()
+  expect moment(tab) == "Piazza Vaniglia | 2 pm | Cone, pick your spot" and tab.value("Tilt") == "9"
+  expect has_three_boards(tab) and ledger(tab) == ["26", "25", "1"]
+  expect scoop(tab) == "16 units of pistachio on J1. This scoop spoils table 2. The drains take 1."
+  expect outlook(tab) == [
+    "Pouring at J leaves 4 tables clean at sunset.",
+    "The sharpest tilt is E, which wins at 7 pm.",
+  ]
+
+  // The cream on B1 is still strawberry.
+  expect color(tab, 180, 370) == "ff9dbb"
+  tab.click("Lock the tilt")
+  let_it_drop(tab)
+  expect tab.has_text(css(".day h2"), "It’s 3 pm") and tab.texts(css(".spoiled")) == ["2"]
+  expect ledger(tab) == ["42", "40", "2"]
+
+  tab.close()
+  later = open_again()
+  later.click(hour_tab("1 pm"))
+  expect has_three_boards(later) and ledger(later) == ["12", "12", "0"]
+  expect scoop(later) == "14 units of vanilla on E1. This scoop spoils no table. The drains take 1."
+  later.click("Play from here")
+  expect moment(later) == "Piazza Vaniglia | 1 pm | Cone, pick your spot"
+  expect later.value("Tilt") == "4" and has_board(later, "B2", "B3")
+  expect not has_board(later, "E4", "E5") and not has_board(later, "G4", "G5")
+}
+
+test "a locked tilt stays locked" {
+  tab = open_page()
+  begin(tab, ["Pistachio Steps"])
+  lock_at(tab, 7)
+  tab.reload()
+  expect moment(tab) == "Pistachio Steps | noon | Sweeper, to your boards"
+  expect scoop(tab).starts_with("12 units of strawberry on H1. This scoop spoils table 2.")
+  expect outlook(tab)[0] == "Pouring at C wins at 4 pm."
+}
+
+test "a reload gives no moves back, but Take back still does, and the page opens at the present" {
+  set_time_limit(120s)
+  tab = open_page()
+  lock_at(tab, 1)
+  click_gap(tab, :piazza, "B2", "B3")
+  let_it_drop(tab)
+  lock_at(tab, 4)
+  click_gap(tab, :piazza, "E4", "E5")
+  tab.click(hour_tab("noon"))
+  tab.reload()
+  expect moment(tab) == "Piazza Vaniglia | 1 pm | Sweeper, to your boards"
+  expect cart(tab) == "1 move left · 3 boards in the cart"
+  tab.click("Take back")
+  tab.reload()
+  expect cart(tab) == "2 moves left · 4 boards in the cart" and has_board(tab, "B2", "B3")
+}
+
+test "a scoop that was dropping is back in the cone, and drops just once" {
+  set_time_limit(120s)
+  tab = open_page()
+  tab.click("Lock the tilt")
+  for time in [100ms, 1s] {
+    tab.click("Let it drop")
+    wait(time)
+    expect tab.is_visible("Look out below!")
+    tab.reload()
+    wait(3s)
+    expect moment(tab) == "Piazza Vaniglia | noon | Sweeper, to your boards"
+    expect ledger(tab) == ["0", "0", "0"]
+  }
+
+  // It comes to rest while another app is in front.
+  tab.click("Let it drop")
+  tab.hide()
+  wait(5s)
+  tab.close()
+  expect ledger(open_again()) == ["12", "11", "1"]
+}
+
+test "a finished game comes back finished, until Play again replaces it" {
+  set_time_limit(120s)
+  tab = open_page()
+  begin(tab, ["Pistachio Steps"])
+  for _ in 0..6 { pour_at(tab, 7) }
+  tab.reload()
+  expect tab.is_visible("After the 5 pm scoop, 5 of the 8 tables stand in cream.")
+  expect ledger(tab) == ["102", "97", "5"]
+  expect open_hours(tab) == "noon, 1 pm, 2 pm, 3 pm, 4 pm, 5 pm"
+  tab.click("Play again")
+  tab.reload()
+  expect moment(tab) == "Pistachio Steps | noon | Cone, pick your spot"
+  expect ledger(tab) == ["0", "0", "0"]
+}
+
+test "a game that has gone back still earns no star, and Swap sides replaces it" {
+  set_time_limit(180s)
+  tab = open_page()
+  begin(tab, ["Sleepy", "The cone"])
+  pour_at(tab, 1)
+  tab.click(hour_tab("noon"))
+  tab.click("Play from here")
+  tab.reload()
+  for tilt in [1, 1, 1, 9, 9, 9, 9] { pour_at(tab, tilt) }
+  tab.reload()
+  expect tab.is_visible("You win! No star, since you went back.") and stars(tab) == 0
+  tab.click("Swap sides")
+  tab.reload()
+  wait(3s)
+  expect moment(tab) == "Piazza Vaniglia | noon | Sweeper, to your boards"
+  expect choices(tab) == "Piazza Vaniglia, Sleepy, The sweeper"
+}
+
+test "Start replaces the kept game, and Cancel doesn't" {
+  set_time_limit(120s)
+  tab = open_page()
+  begin(tab, ["Mango Market", "Sharp", "The cone"])
+  for _ in 0..2 { pour_at(tab, 5) }
+  tab.reload()
+  for button in ["New game", "Piazza Vaniglia", "Cancel"] { tab.click(button) }
+  tab.reload()
+  expect moment(tab) == "Mango Market | 2 pm | Cone, pick your spot"
+  begin(tab, ["Piazza Vaniglia"])
+  tab.reload()
+  expect moment(tab) == "Piazza Vaniglia | noon | Cone, pick your spot"
+  expect choices(tab) == "Piazza Vaniglia, Sharp, The cone" and ledger(tab) == ["0", "0", "0"]
+  tab.click("Lock the tilt")
+  expect cart(tab) == "2 moves left · 5 boards in the cart"
+}
+
+test "two tabs play their own games, and the one that changed last is kept" {
+  set_time_limit(120s)
+  first = open_page()
+  second = open_again()
+  begin(second, ["Mango Market"])
+  second.click("Lock the tilt")
+  first.click(hour_tab("3 pm"))
+  for button in ["Back to now", "Mute"] { first.click(button) }
+  expect moment(first) == "Piazza Vaniglia | noon | Cone, pick your spot"
+  second.reload()
+  expect moment(second) == "Mango Market | noon | Sweeper, to your boards"
+
+  // This new game is just like the one that the first tab had.
+  begin(first, [])
+  second.reload()
+  expect moment(second) == "Piazza Vaniglia | noon | Cone, pick your spot"
+
+  // The last choices are the second tab's, but the last move is the first's.
+  begin(second, ["Pistachio Steps"])
+  first.click("Lock the tilt")
+  second.reload()
+  expect moment(second) == "Piazza Vaniglia | noon | Sweeper, to your boards"
+}
+
+// This is as the page wrote it before it kept games.
+const old_memory = `{"latest":{"plaza":"market","side":"cone","rival":"sharp"},"wins":[{"plaza":"market","side":"cone","rival":"sharp"}],"is_muted":true}`
+
+const readable_game = `{"setup":{"plaza":"steps","side":"cone","rival":"friend"},"diary":{"played":[{"tilt":7,"is_locked":true,"boards":[]}],"present":{"tilt":2,"is_locked":true,"boards":[{"first":1,"second":2}]},"has_gone_back":false}}`
+
+fn open_with(game: Str?) -> BrowserTab {
+  tab = open_blank_tab()
+  tab.store(:local, "great-cone", old_memory)
+  tab.store(:local, "great-cone-game", game)
+  tab.visit("/")
+  tab.set_frame_rate(2)
+  tab
+}
+
+test "a game that this version kept can be read" {
+  tab = open_with(readable_game)
+  expect moment(tab) == "Pistachio Steps | 1 pm | Sweeper, to your boards"
+  expect cart(tab) == "1 move left · 4 boards in the cart"
+}
+
+test "with no game that can be read, a new one has the last choices, and the stars and mute stay" {
+  set_time_limit(120s)
+  damaged: List<Text?> = [
+    none,
+    "\{}",
+    readable_game[..90],
+    readable_game.replace(`"tilt":7`, `"tilt":10`),
+    readable_game.replace(`"second":2`, `"second":3`),
+    // This board stands against a planter.
+    readable_game.replace(`"first":1,"second":2`, `"first":0,"second":1`),
+  ]
+  tab = open_with(damaged[each(0..6)])
+  expect moment(tab) == "Mango Market | noon | Cone, pick your spot"
+  expect choices(tab) == "Mango Market, Sharp, The cone"
+  expect tab.is_visible("Unmute") and stars(tab) == 1
+  tab.type("Tilt", "2")
+  tab.reload()
+  expect tab.value("Tilt") == "2" and tab.stored(:local, "great-cone") == old_memory
+}
+
+test "a browser that won't keep anything still plays" {
+  tab = open_blank_tab()
+  tab.set_storage_full(true)
+  tab.visit("/")
+  tab.set_frame_rate(2)
+  wait(3s)
+  let_it_drop(tab)
+  expect moment(tab) == "Piazza Vaniglia | 1 pm | Sweeper, to your boards"
+  expect tab.count(role(:alert)) == 0
+  begin(tab, ["A friend"])
+  pour_at(tab, 5)
+  expect ledger(tab) == ["12", "11", "1"] and tab.stored_keys(:local).is_empty()
+}
