@@ -7,27 +7,37 @@ import ./rules/boards { Move }
 import ./rules/flow { Flow }
 import ./rules/game { Game, Tilt, leftmost_tilt, rightmost_tilt, upright }
 import ./rules/outlook { outlook_of }
-import ./rules/rivals { best_tilts, sweeper_moves }
+import ./rules/rivals { best_tilts, moves_to_come }
 import ./rules/square { Square }
 import ./setup { KeptGame, Setup }
 import ./sound
 import ./wording
 
+data Opening { setup: Setup, afternoon: Afternoon, has_rival_tilted: Bool = false }
+
 var opening = game_to_open()
 
 // The kept game or, if there's none that can be played, a new one with the last choices.
-fn game_to_open() -> (Setup, Afternoon) {
+fn game_to_open() -> Opening {
   if setup.kept_game() is some(kept)
       and kept.diary.replay(kept.setup.plaza.square()) is some(resumed) {
-    return (kept.setup, resumed)
+    return Opening {
+      setup: kept.setup,
+      afternoon: resumed,
+      has_rival_tilted: kept.has_rival_tilted,
+    }
   }
 
-  (setup.latest(), Afternoon(setup.latest().plaza.square()))
+  Opening { setup: setup.latest(), afternoon: Afternoon(setup.latest().plaza.square()) }
 }
 
-pub var chosen = @opening.0
-pub var afternoon = @opening.1
+pub var chosen = @opening.setup
+pub var afternoon = @opening.afternoon
 pub var drop = Drop.waiting
+
+// The page's cone has chosen its tilt, and is about to lock it. A reload doesn't let it choose
+// again.
+var has_rival_tilted = @opening.has_rival_tilted
 
 pub live game = @afternoon.game
 pub live is_visiting = @afternoon.visit is not none
@@ -69,7 +79,11 @@ tested claim @can_look or not @is_visiting
 pub live can_end_turn =
   @side_to_play is not none or (@game.turn() == :sweeper and @can_look and not @is_visiting)
 
-live to_keep = KeptGame { setup: @chosen, diary: @afternoon.diary() }
+live to_keep = KeptGame {
+  setup: @chosen,
+  diary: @afternoon.diary(),
+  has_rival_tilted: @has_rival_tilted,
+}
 
 task keep_game {
   restart on @to_keep
@@ -77,7 +91,11 @@ task keep_game {
   setup.keep(@to_keep)
 }
 
-task open_first_game { rival_turn() }
+task open_first_game {
+  is_rival_sweeping = @game.turn() == :sweeper and not @chosen.is_person(:sweeper)
+  has_rival_swept = is_rival_sweeping and rival_moves().is_empty()
+  if not has_rival_swept { rival_turn() }
+}
 
 pub fn start(next: Setup) {
   drop_scoop.stop()
@@ -85,6 +103,7 @@ pub fn start(next: Setup) {
   @afternoon = Afternoon(next.plaza.square())
   @shown = next.plaza.square()
   @drop = :waiting
+  @has_rival_tilted = false
   setup.remember(next)
 
   // This tab's game may be just as it was, while another tab's is the one that's kept.
@@ -140,24 +159,28 @@ action rival_turn() {
   if side == :cone { await tilt_as_rival() } else { await sweep_as_rival() }
 }
 
-// A sleepy cone lolls anywhere in every third round.
 fn tilt_as_rival() {
-  if @chosen.rival == :sleepy and @game.round % 3 == 1 {
-    @afternoon.aim(leftmost_tilt + Random.below(rightmost_tilt - leftmost_tilt + 1))
-  } else {
-    tilts = best_tilts(@game)
-    @afternoon.aim(tilts[Random.below(tilts.size)])
-  }
-
+  if not @has_rival_tilted { @afternoon.aim(rival_tilt()) }
+  @has_rival_tilted = true
   await sleep(500ms)
   @afternoon.lock_tilt()
+  @has_rival_tilted = false
 }
 
-// A sleepy sweeper makes only one move a round.
+// A sleepy cone lolls anywhere in every third round.
+fn rival_tilt() -> Tilt {
+  if @chosen.rival == :sleepy and @game.round % 3 == 1 {
+    leftmost_tilt + Random.below(rightmost_tilt - leftmost_tilt + 1)
+  } else {
+    tilts = best_tilts(@game)
+    tilts[Random.below(tilts.size)]
+  }
+}
+
+fn rival_moves() -> List<Move> { moves_to_come(@game, @chosen.rival == :sleepy) }
+
 fn sweep_as_rival() {
-  var moves = sweeper_moves(@game)
-  if @chosen.rival == :sleepy { moves.truncate(1) }
-  for move in moves {
+  for move in rival_moves() {
     @afternoon.move_board(move) catch _ { panic("the rival's move was refused") }
     sound.knock()
     await sleep(700ms)

@@ -6,6 +6,7 @@ import ./helpers {
 import ./rules/grid { spot_name }
 import ./rules/helpers as rule_helpers { at }
 import ./rules/plazas { Plaza }
+import ./rules/rivals { sweeper_moves }
 
 with test_tabs
 

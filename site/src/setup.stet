@@ -31,7 +31,7 @@ pub fn record_win(setup: Setup) {
 }
 
 // A game has its own setup, since another tab may have changed the last choices.
-pub data KeptGame { setup: Setup, diary: Diary }
+pub data KeptGame { setup: Setup, diary: Diary, has_rival_tilted: Bool = false }
 KeptGame is Json
 
 // It has its own key, so that a game that can't be read costs no stars. It's saved at every move,

@@ -1,13 +1,13 @@
-import test_tabs { BrowserTab, css, open_blank_tab, open_tab, role, wait }
+import test_tabs { BrowserTab, becomes_true, css, open_blank_tab, open_tab, role, wait }
 import ./helpers {
-  begin, cart, click_gap, color, has_board, hour_tab, ledger, let_it_drop, lock_at, open_hours,
-  open_page, outlook, pour_at, scoop, stars,
+  begin, cart, click_gap, color, fates, has_board, hour_tab, ledger, let_it_drop, lock_at,
+  open_hours, open_page, outlook, pour_at, scoop, stars,
 }
 
 with test_tabs
 
-fn open_again() -> BrowserTab {
-  tab = open_tab("/")
+fn open_again(browser: Str = "tab") -> BrowserTab {
+  tab = open_tab("/", browser: browser)
   tab.set_frame_rate(2)
   tab
 }
@@ -154,6 +154,74 @@ test "a game that has gone back still earns no star, and Swap sides replaces it"
   wait(3s)
   expect moment(tab) == "Piazza Vaniglia | noon | Sweeper, to your boards"
   expect choices(tab) == "Piazza Vaniglia, Sleepy, The sweeper"
+}
+
+// What the page's sweeper has done. The hints count the gaps that it has filled.
+fn sweeping(tab: BrowserTab) -> List<Text> {
+  [moment(tab), cart(tab), scoop(tab), fates(tab)] + outlook(tab) + tab.texts(css(".hint"))
+}
+
+test "the page's boards stand where they stood, and it sweeps on as it would have" {
+  set_time_limit(180s)
+  steady = open_again(browser: "steady")
+  reloaded = open_again()
+  for tab in [steady, reloaded] {
+    begin(tab, ["Mango Market", "Sharp", "The cone"])
+    for _ in 0..2 { pour_at(tab, 5) }
+  }
+
+  reloaded.reload()
+  expect moment(reloaded) == "Mango Market | 2 pm | Cone, pick your spot"
+  expect ledger(reloaded) == ["26", "25", "1"] and sweeping(reloaded) == sweeping(steady)
+  for tab in [steady, reloaded] { tab.click("Lock the tilt") }
+  wait(3s)
+  expect reloaded.is_visible("The sweeper is ready") and sweeping(reloaded) == sweeping(steady)
+  expect reloaded.stored(:local, "great-cone-game") == steady.stored(:local, "great-cone-game")
+}
+
+test "reloads during the page's sweep, and after it, give it no other moves" {
+  set_time_limit(120s)
+  (rival, moves_left) = [("Sleepy", "1 move left"), ("Sharp", "0 moves left")][each(0..2)]
+  tab = open_page()
+  begin(tab, [rival, "The cone"])
+  lock_at(tab, 1)
+  wait(3s)
+  undisturbed = (sweeping(tab), tab.stored(:local, "great-cone-game"))
+  expect cart(tab).starts_with(moves_left)
+
+  begin(tab, [])
+  lock_at(tab, 1)
+  tab.reload()
+  expect tab.is_visible("The sweeper is running…")
+  expect becomes_true(1s, () => cart(tab).starts_with("1 move left"))
+  tab.reload()
+  wait(3s)
+  expect (sweeping(tab), tab.stored(:local, "great-cone-game")) == undisturbed
+  tab.reload()
+  expect tab.is_visible("The sweeper is ready")
+  wait(3s)
+  expect (sweeping(tab), tab.stored(:local, "great-cone-game")) == undisturbed
+}
+
+test "once the page's cone has tilted, a reload doesn't let it choose again" {
+  set_time_limit(120s)
+  tab = open_again()
+  wait(3s)
+
+  // At 1 pm, Sleepy tilts at random.
+  tab.click("Let it drop")
+  expect becomes_true(5s, () => tab.is_visible("The cone is tilting…"))
+  unmoved = scoop(tab)
+  expect becomes_true(1s, () => scoop(tab) != unmoved)
+  tilted = scoop(tab)
+  for _ in 0..4 {
+    tab.reload()
+    wait(600ms)
+    expect moment(tab) == "Piazza Vaniglia | 1 pm | The cone is tilting…" and scoop(tab) == tilted
+  }
+
+  wait(3s)
+  expect tab.is_visible("Sweeper, to your boards") and scoop(tab) == tilted
 }
 
 test "Start replaces the kept game, and Cancel doesn't" {

@@ -129,3 +129,17 @@ pub fn sweeper_moves(game: Game) -> List<Move> {
 
   moves
 }
+
+// What's left of the moves that the sweeper planned as its turn began. Planning afresh after a
+// reload could give it other moves, or more. A sleepy sweeper makes only one move a round.
+pub fn moves_to_come(game: Game, is_sleepy: Bool) -> List<Move> {
+  var trial = copy game
+  trial.put_boards_back()
+  var plan = sweeper_moves(trial)
+  if is_sleepy { plan.truncate(1) }
+  while trial.boards != game.boards and not plan.is_empty() {
+    trial.move_board(plan.remove(0)) catch _ { panic("a planned move was refused") }
+  }
+
+  plan
+}

@@ -1,5 +1,5 @@
 import random
-import ./helpers { alley, at, flat_square, gap }
+import ./helpers { alley, at, flat_square, game_in_progress, gap }
 import ./plazas { Plaza }
 import ./square { Stone, table_count }
 
@@ -53,4 +53,21 @@ test "the sweeper blocks the alley to a table" {
   expect clean_count(game.preview().after) == 0
   for move in sweeper_moves(game) { game.move_board(move) }
   expect clean_count(game.preview().after) == 1
+}
+
+test "a sweeper that's interrupted has just the rest of its moves to come" (seed: u32) {
+  set_time_limit(120s)
+  var rng = random.new(seed)
+  var game = game_in_progress(edit rng, rounds: seed % 8)
+  game.aim(1 + rng.below(9))
+  game.lock_tilt()
+  is_sleepy = rng.below(2) == 0
+  var plan = sweeper_moves(game)
+  if is_sleepy { plan.truncate(1) }
+  for made, move in plan {
+    expect moves_to_come(game, is_sleepy) == plan[made..]
+    game.move_board(move)
+  }
+
+  expect moves_to_come(game, is_sleepy).is_empty()
 }
