@@ -63,6 +63,15 @@ pub view Help(on.close) {
       "round’s moves and all later rounds. The cone may then tilt again, but the page’s cone stays "
       "locked where it was. A game that has gone back earns no star, though stars already won stay."
     </p>
+    <h3>"Coming back"</h3>
+    <p>
+      "This browser keeps your game, as it keeps your stars. Reload the page or open it later, and "
+      "the game that you last played carries on at its present hour, with its earlier hours still "
+      "there. A scoop that was still dropping waits for "<b>"Let it drop"</b>" again, and a "
+      "finished game comes back finished. "<b>"Start"</b>", "<b>"Play again"</b>" and "
+      <b>"Swap sides"</b>" each replace the kept game. If none could be kept or read, a new one "
+      "begins with your last choices."
+    </p>
     <details><summary>"Keys"</summary><shortcuts.Sheet commands={keys.commands}/></details>
     <footer><button class="primary" on.click={on.close()}>"Back to the square"</button></footer>
   </dialog.Dialog>

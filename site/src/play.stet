@@ -91,6 +91,12 @@ task keep_game {
   setup.keep(@to_keep)
 }
 
+task welcome_back {
+  if @game.round > 0 and @game.winner() is none {
+    toasts.show("Welcome back. It’s {wording.hour(@game.round)}.")
+  }
+}
+
 task open_first_game {
   is_rival_sweeping = @game.turn() == :sweeper and not @chosen.is_person(:sweeper)
   has_rival_swept = is_rival_sweeping and rival_moves().is_empty()

@@ -19,6 +19,8 @@ fn moment(tab: BrowserTab) -> Text {
   "{picture.cut(',').0} | {hour} | {tab.texts(css(".turn h2")).join("")}"
 }
 
+fn notices(tab: BrowserTab) -> Text { tab.texts(css(".toast")).join(" ") }
+
 // The square, rival and side that New game offers.
 fn choices(tab: BrowserTab) -> Text {
   tab.click("New game")
@@ -47,7 +49,9 @@ fn has_three_boards(tab: BrowserTab) -> Bool {
 test "a game carries on after a reload, and its earlier hours can be played from later" {
   set_time_limit(180s)
   tab = play_to_two_pm()
+  expect notices(tab) == ""
   tab.reload()
+  expect tab.is_visible("Welcome back. It’s 2 pm.")
   expect moment(tab) == "Piazza Vaniglia | 2 pm | Cone, pick your spot" and tab.value("Tilt") == "9"
   expect has_three_boards(tab) and ledger(tab) == ["26", "25", "1"]
   expect scoop(tab) == "16 units of pistachio on J1. This scoop spoils table 2. The drains take 1."
@@ -61,10 +65,11 @@ test "a game carries on after a reload, and its earlier hours can be played from
   tab.click("Lock the tilt")
   let_it_drop(tab)
   expect tab.has_text(css(".day h2"), "It’s 3 pm") and tab.texts(css(".spoiled")) == ["2"]
-  expect ledger(tab) == ["42", "40", "2"]
+  expect ledger(tab) == ["42", "40", "2"] and notices(tab) == ""
 
   tab.close()
   later = open_again()
+  expect later.is_visible("Welcome back. It’s 3 pm.")
   later.click(hour_tab("1 pm"))
   expect has_three_boards(later) and ledger(later) == ["12", "12", "0"]
   expect scoop(later) == "14 units of vanilla on E1. This scoop spoils no table. The drains take 1."
@@ -79,7 +84,7 @@ test "a locked tilt stays locked" {
   begin(tab, ["Pistachio Steps"])
   lock_at(tab, 7)
   tab.reload()
-  expect moment(tab) == "Pistachio Steps | noon | Sweeper, to your boards"
+  expect moment(tab) == "Pistachio Steps | noon | Sweeper, to your boards" and notices(tab) == ""
   expect scoop(tab).starts_with("12 units of strawberry on H1. This scoop spoils table 2.")
   expect outlook(tab)[0] == "Pouring at C wins at 4 pm."
 }
@@ -95,6 +100,7 @@ test "a reload gives no moves back, but Take back still does, and the page opens
   tab.click(hour_tab("noon"))
   tab.reload()
   expect moment(tab) == "Piazza Vaniglia | 1 pm | Sweeper, to your boards"
+  expect tab.is_visible("Welcome back. It’s 1 pm.")
   expect cart(tab) == "1 move left · 3 boards in the cart"
   tab.click("Take back")
   tab.reload()
@@ -130,7 +136,7 @@ test "a finished game comes back finished, until Play again replaces it" {
   for _ in 0..6 { pour_at(tab, 7) }
   tab.reload()
   expect tab.is_visible("After the 5 pm scoop, 5 of the 8 tables stand in cream.")
-  expect ledger(tab) == ["102", "97", "5"]
+  expect ledger(tab) == ["102", "97", "5"] and notices(tab) == ""
   expect open_hours(tab) == "noon, 1 pm, 2 pm, 3 pm, 4 pm, 5 pm"
   tab.click("Play again")
   tab.reload()
@@ -298,7 +304,7 @@ test "with no game that can be read, a new one has the last choices, and the sta
   ]
   tab = open_with(damaged[each(0..6)])
   expect moment(tab) == "Mango Market | noon | Cone, pick your spot"
-  expect choices(tab) == "Mango Market, Sharp, The cone"
+  expect notices(tab) == "" and choices(tab) == "Mango Market, Sharp, The cone"
   expect tab.is_visible("Unmute") and stars(tab) == 1
   tab.type("Tilt", "2")
   tab.reload()
@@ -317,4 +323,10 @@ test "a browser that won't keep anything still plays" {
   begin(tab, ["A friend"])
   pour_at(tab, 5)
   expect ledger(tab) == ["12", "11", "1"] and tab.stored_keys(:local).is_empty()
+}
+
+test "the help says that the game is kept" {
+  tab = open_page()
+  tab.click("How to play")
+  expect tab.has_text(css(".help"), "This browser keeps your game")
 }
