@@ -134,12 +134,33 @@ pub fn Afternoon.diary(self) -> Diary {
   }
 }
 
+// This is the diary of an afternoon that began on this square.
+spec fn Diary.is_of(self, afternoon: Afternoon, square: Square) -> Bool {
+  afternoon.diary() == self and (afternoon.played.first() else afternoon.game).square == square
+}
+
+pub proof fn diary_reads_back(diary: Diary) {
+  claim json.try_decode<Diary>(json.encode(diary)) == diary
+}
+
 // Plays a diary through on the square where it began. This is none if it breaks the rules.
-pub fn Diary.replay(self, take square: Square) -> Afternoon? {
+pub fn Diary.replay(self, square: Square) -> Afternoon? {
   require square.sum(stone => stone.cream) == 0
 
+  // No afternoon's diary is refused, and each gives back that afternoon, at its present hour.
+  claim every kept: Afternoon {
+    if @is_of(kept, square) { result == Afternoon { ..kept, visit: none } }
+  }
+
   var game = Game(square), played = List<Game>()
-  for choices in @played {
+  for round, choices in @played {
+    invariant game.round == round and played.size == round and is_run(played, game)
+    invariant every kept: Afternoon {
+      if @is_of(kept, square) {
+        played == kept.played[..round] and game.is_same_round(kept.played.get(round) else kept.game)
+      }
+    }
+
     game.redo(choices) catch _ { return none }
     if game.turn() != :sweeper { return none }
     played.push(game)

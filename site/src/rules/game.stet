@@ -39,6 +39,10 @@ pub type Game {
   claim if has_open_landings(@square) { has_dry_planters(@square) }
   // Boards only move in the sweeper's turn.
   claim if @next_side == :cone { @boards.standing == @boards.at_start }
+  // The afternoon begins with every board in the cart, and none ever stands against a planter.
+  claim if @round == 0 { @boards.at_start.is_empty() }
+  claim every gap in @boards.standing { fits_board(@square, gap) }
+  claim every gap in @boards.at_start { fits_board(@square, gap) }
 
 pub spec fn has_open_landings(square: Square) -> Bool {
   every tilt: Tilt { square[tilt].is_open() }
@@ -139,6 +143,13 @@ pub fn Game.choices(self) -> Choices {
 
 // Makes a round's choices again, all at once.
 pub fn Game.redo(edit self, choices: Choices) {
+  claim @is_same_round(old self) and if succeeds { @choices() == choices }
+
+  // Whatever play could have made of this round is accepted, and comes out just the same.
+  claim every other: Game {
+    if other.is_same_round(old self) and other.choices() == choices { succeeds and self == other }
+  }
+
   if not choices.is_locked and choices.boards != @boards.at_start { fail Refusal.wrong_turn }
   if not choices.boards.all(gap => fits_board(@square, gap)) { fail Refusal.no_room }
   @boards.arrange(choices.boards)
