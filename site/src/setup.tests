@@ -144,6 +144,31 @@ test "a finished game comes back finished, until Play again replaces it" {
   expect ledger(tab) == ["0", "0", "0"]
 }
 
+test "a game that lasted until sunset comes back with its ending" {
+  set_time_limit(120s)
+  tab = open_page()
+  for _ in 0..8 { pour_at(tab, 1) }
+  tab.reload()
+  expect tab.is_visible("The sun has set, with 4 of the 8 tables still clean.")
+  expect ledger(tab) == ["152", "132", "20"] and notices(tab) == "" and tab.is_visible("Play again")
+}
+
+test "reloading costs no star, even while the winning scoop drops" {
+  set_time_limit(180s)
+  tab = open_page()
+  begin(tab, ["Sleepy", "The cone"])
+  for tilt in [1, 1, 1, 9, 9, 9] { pour_at(tab, tilt) }
+  lock_at(tab, 9)
+  wait(3s)
+  tab.click("Let it drop")
+  wait(1s)
+  tab.reload()
+  expect tab.is_visible("The sweeper is ready") and stars(tab) == 0
+  let_it_drop(tab)
+  tab.reload()
+  expect tab.is_visible("You win!") and stars(tab) == 1
+}
+
 test "a game that has gone back still earns no star, and Swap sides replaces it" {
   set_time_limit(180s)
   tab = open_page()
