@@ -126,9 +126,9 @@ and none covers the drawing (site/src/picture) or the controls (site/src).
 **The sweeper wins by keeping half the tables clean until sunset.**
 - Proved: the sweeper wins exactly then, and the cone exactly when fewer than half are clean. No
   drop cleans a table. At most five boards stand, no two in one gap, and at most two are new since
-  the round began. *Play from here* aside, the tilt only changes in the cone's turn, and the boards
-  in the sweeper's. A move shifts just the board that it names, and *Take back* restores the boards
-  as the round began.
+  the round began. *Play from here* and reopening a kept game aside, the tilt only changes in the
+  cone's turn, and the boards in the sweeper's. A move shifts just the board that it names, and
+  *Take back* restores the boards as the round began.
 - Only tested: that a fair move is accepted, which spare board *Build* takes, and that either side
   can beat the page in each square.
 
@@ -152,6 +152,19 @@ and none covers the drawing (site/src/picture) or the controls (site/src).
   locking, moving a board, taking back and dropping all leave the game as it was.
 - Only tested, on the page: that no hour can be chosen while a scoop drops or the page moves, which
   every page test checks after each event, and that keys which choose an hour don't also tilt.
+
+**You can reload whenever you like, and carry on with the same game.** What's kept is a diary of
+each round's tilt and boards, which is played through again as the page opens.
+- Proved: a diary reads back from its JSON as it was written. Any game's diary, replayed on the
+  square where it began, gives that very game at its present hour: the same turn, tilt, boards,
+  moves left, cream, totals and earlier hours, and whether it has gone back.
+- Proved: even a diary that's been tampered with can't give a game that loses cream, has too many
+  boards or moves, or has a board against a planter.
+- Only tested, in random games: that the page's sweeper, if it's interrupted, makes just the rest
+  of its moves.
+- Only tested, on the page, by the examples in the tests: that each change is saved, with its
+  square, rival and side, and that the page opens with it. Also the welcome, reloads while a scoop
+  drops or the page moves, two tabs, a damaged game, full storage, and that the stars stay.
 
 Page tests play by mouse, touch and keyboard, and read back the forecast, the hints, the totals and
 some of the canvas's pixels. They get the canvas's words and their places from the pen that writes
