@@ -80,8 +80,9 @@ earns no star. Merely looking costs none, and stars already won stay.
 
 ## The rules that it keeps
 
-The rules are in site/src/rules, which has no vars or views. A proof covers the calls that return,
-and none covers the drawing (site/src/picture) or the controls (site/src).
+The proofs are about the rules, in site/src/rules. They say that an answer is right, but not that
+the page never crashes or hangs. The drawing, the wording and the controls are only tested, and so
+is each step that carries a click or a key to its rule.
 
 **Every unit of cream is on the square or counted down a drain.**
 - Proved: in every state of a game, the cream on the stones and the drains' count add up to the
@@ -90,38 +91,40 @@ and none covers the drawing (site/src/picture) or the controls (site/src).
 
 **Spills settle in a fixed order, and match the preview.**
 - Proved: a drop leaves exactly the square and the drains' count that the preview gave. A stone's
-  cream changes only by the scoop, the preview's waves and its drain. Each unit in those waves falls
-  at least two steps to a neighbor that's no planter, leaves a unit behind, and passes a board only
-  from above it. Settling always ends, and only when those rules let no more cream move.
-- Proved of the single steps: in a wave, stones spill in reading order, at most once each, and the
-  neighbor that's picked is a lowest one that the stone can spill to.
+  cream changes only by the scoop, the previewed spill and its drain. A unit only moves to a
+  neighbor that's at least two steps lower, counting the cream, and never onto a planter. It leaves
+  a unit behind, and passes a board only from above. Settling always ends, and only when no more
+  cream can move.
+- Proved, but only of single steps: in each pass over the square, stones spill in reading order, at
+  most once each, and a stone picks a lowest neighbor that it can spill to.
 - Only tested, against a separate model on random squares: that a whole spill keeps to that order,
   with no stone missing its turn, and that ties go down, left, right and then up.
-- Only tested, on the page: that the square drawn for the present hour is the game's own whenever no
-  scoop is dropping, which every page test checks after each event. That the canvas's numbers give
-  each stone's depth and its preview, through a whole game in each square. That cream is painted on
-  just the paving and drains that have it, at the end of one game.
+- Only tested, on the page: that the picture shows the game's own square whenever no scoop is
+  dropping. Its numbers are checked through a whole game in each square, and its painted cream at
+  the end of one game.
 
 **A line that's suggested as complete really separates the cream from its tables.**
-- Proved, of every suggested line on the game's own square: every walk to one of its tables or gold
-  stones, from a stone that has cream or that a scoop can land on, meets a planter or one of its
-  gaps. Its tables are just those on its gold stones.
-- Proved: once a line is built, those stones stay dry until cream rises over one of its boards,
-  whatever other boards stand and however many scoops drop. This supposes that no scoop can land on
-  a planter, which is tested for the three squares.
+- Proved: a suggested line and the planters leave no way round to its gold stones, from any cream
+  or from anywhere that a scoop can land. The tables that it names are just those on its gold stones.
+- Proved: while all of a line's boards stand, those stones stay dry until cream rises over one of
+  them, whatever other boards stand and however many scoops drop. This supposes that no scoop can
+  land on a planter, which is tested for the three squares. Building another line may take one of
+  those boards away.
 
 **The page finds the narrowest places to wall off or overwhelm.**
 - Proved: a suggested line has at most five boards, and no fewer could wall off its tables, wherever
-  they stood. There are enough moves left to finish it by sunset, though cream may get there first.
-  The search finds a narrowest line for each table that five boards can wall off.
-- Only tested, against a separate model on random squares and games: that the search ends, and finds
-  one for each such group of tables too. Which three lines are listed is tested by examples.
-  Random games test that *Build* leaves them in their rows.
+  they stood. Two moves a round would finish it by sunset, though cream may get there first. That
+  counts this round's two even if they're spent, so it may need *Take back*.
+- Proved: the search behind the hints finds a narrowest line for each table that five boards can
+  wall off. That it does so for each group of tables, and that it ends, are only tested, against a
+  separate model.
+- Only tested: that any of those lines gets listed, which three do, and that *Build* leaves them in
+  their rows.
 - Only tested: a hint's tilt and hour, by building its line and pouring at every tilt in random
   games, and once on the page with an empty cart. In random games too, that a hint warns when this
   scoop will get behind its line, and that *Build* begins a line as well as any player could for
-  this scoop.
-- Checked on every call: the search never sends more through a gap than it has room for.
+  this scoop, with the same spare boards.
+- Checked on every call: the search's own bookkeeping. A slip there would stop it with an error.
 
 **The sweeper wins by keeping half the tables clean until sunset.**
 - Proved: the sweeper wins exactly then, and the cone exactly when fewer than half are clean. No
@@ -129,14 +132,14 @@ and none covers the drawing (site/src/picture) or the controls (site/src).
   the round began. *Play from here* and reopening a kept game aside, the tilt only changes in the
   cone's turn, and the boards in the sweeper's. A move shifts just the board that it names, and
   *Take back* restores the boards as the round began.
-- Only tested: that a fair move is accepted, which spare board *Build* takes, and that either side
-  can beat the page in each square.
+- Only tested: that a fair move is accepted, that either side can beat the page in each square, and
+  which spare board *Build* takes. Taking a spare can cost other tables, so read the forecast.
 
 **Any hour that's shown is exactly what play gives.**
-- Proved: an earlier hour is the game as it was when its scoop dropped. A later one is an hour of
-  the present outlook, in which each square and drains' count is what the scoop before it leaves,
-  with the boards as they stand, at the outlook's tilt, after any locked scoop. The outlook stops
-  just when the game would. Every hour before that end can be looked at, and none after it.
+- Proved: an earlier hour is the game as it was just before its scoop dropped. A later one is what
+  play would give if no board moved, and every scoop that isn't locked yet landed at the outlook's
+  tilt. The outlook stops just when the game would. Every hour before that end can be looked at, and
+  none after it.
 - Proved: no steady pour is sharper than the sharpest tilt's, and none to its left is as sharp.
 - Proved: *Play from here* gives the cone's turn in the earlier round, with its cream, totals and
   tilt, and its boards as it began. It keeps just the rounds before it, and marks the game as having
@@ -154,8 +157,9 @@ and none covers the drawing (site/src/picture) or the controls (site/src).
   every page test checks after each event, and that keys which choose an hour don't also tilt.
 
 **You can reload whenever you like, and carry on with the same game.** What's kept is a diary of
-each round's tilt and boards, which is played through again as the page opens.
-- Proved: a diary reads back from its JSON as it was written. Any game's diary, replayed on the
+each round's tilt and boards, which is played through again as the page opens. Another tab, full
+storage or a killed browser can still cost you the game, as *Coming back* says.
+- Proved: a diary reads back from its saved text unchanged. Any game's diary, replayed on the
   square where it began, gives that very game at its present hour: the same turn, tilt, boards,
   moves left, cream, totals and earlier hours, and whether it has gone back.
 - Proved: even a diary that's been tampered with can't give a game that loses cream, has too many
