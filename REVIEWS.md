@@ -73,3 +73,79 @@ I saw each of these. README.md or the page owns up to most of them.
 - **A hint counts moves that are already spent.** In Pistachio Steps, pour every scoop at B, and at
   7 pm stand I1–I2 and J1–J2. Two lines still say "2 to place", with no moves left in the game, and
   only *Take back* or lifting those boards makes them possible.
+
+## 2027-01-08, a second look, at d0e3972
+
+One new bug, in how the game is kept. The code is the same as in the review above, so its bugs
+stand too. I found no wrong answer from the rules, and no crash.
+
+### What I tried
+
+On the built page in Chromium, with phones emulated:
+
+- The browser's Back and Forward, leaving or freezing the page in mid-drop, 15 damaged or forged
+  saves, damaged settings, and winning a star in one tab while another mutes.
+- The numbers that are painted on the canvas, against a separate model, in 466 random positions at
+  three sizes. None differed. In 1,395 presses of *Build* there, the layout never shifted another
+  hint's *Build* under the pointer.
+- Where the focus goes after each button, the hours by keyboard in a finished game, Caps Lock, a
+  right click in mid-drag, pinching, and double clicks on *Play again* and *Swap sides*.
+- A whole game with reduced motion and forced colors, a screen 320 wide, and whether sound starts
+  after a reload and stops at *Mute*.
+- Nine idle minutes, in which memory stayed level, and a processor four times slower, on which the
+  longest pause in play was 0.4 seconds.
+
+Through the rules alone:
+
+- 4,500 games of the page's sweeper. It never lost to a scoop that it would have survived by
+  standing still, and the cone won at least once in each square against each rival.
+- 12,000 tries of *Build*, some after other moves. Each hint kept its row, and a finished line kept
+  its hour. No hint failed to warn when this scoop then spoiled one of its tables.
+
+### Bugs
+
+**1. The browser's Back button brings back an old game, which then replaces the kept one.**
+- Input, all in one tab: play Piazza Vaniglia against a friend, with every scoop at F, until 1 pm.
+  Go to another site. Open the page again by its address, and play on to 5 pm. Press Back twice,
+  click the sky over column B, and reload.
+- Right answer: Back shows the game at 5 pm. TICKET.md says that opening the page later "carries on
+  the game that I last played". README.md allows for a second tab, but there's only one here.
+- What it did: Back showed 1 pm, with totals of 12 = 11 + 1. After the click, the reload said
+  "Welcome back. It’s 1 pm.", and four rounds were gone from the kept game, with no warning.
+- It needs no click if you first left while the noon scoop was dropping. Then Back alone turned a
+  kept game at 4 pm into one at 1 pm.
+- Forward twice still showed the later game, but didn't keep it again.
+
+### For the owner to decide
+
+I saw each of these on the page. The counts come from the rules alone.
+
+- **One click too many wipes a finished game.** Against the page, *Swap sides* appears just where
+  *Let it drop* was, at 1280×800 and at 390×800. Sweep in Pistachio Steps, lose, and click the same
+  spot as in every other round. It's noon, and the lost game's hours can't be looked at or played
+  from again.
+- **Pinching the picture makes a move, and doesn't zoom.** At 390×800 the depths are under 7 pixels
+  high, which invites a pinch. One in the middle of Piazza Vaniglia stood a board at C4–C5.
+  Pinching the title does zoom.
+- **The hints can leave out the line that saves the game.** README.md says that the choice of three
+  is only tested. Play Pistachio Steps against a friend, with these boards standing at each drop:
+
+  | Hour | Tilt | Boards |
+  |-|-|-|
+  | noon | C | C2–C3, A3–A4 |
+  | 1 pm | E | C2–C3, A3–A4, E3–E4, H6–H7 |
+  | 2 pm | C | C2–C3, A3–A4, E3–E4, H6–H7, J7–J8 |
+  | 3 pm | I | E3–E4, H6–H7, J7–J8, I3–I4, H4–I4 |
+  | 4 pm | I | H6–H7, I3–I4, H4–I4, J5–J6, K5–K6 |
+  | 5 pm | I | H6–H7, H4–I4, J5–J6, K5–K6, F7–G7 |
+  | 6 pm | H | H6–H7, J5–J6, K5–K6, E5–F5, F5–F6 |
+
+  Lock J at 7 pm. All three hints say "But this scoop tops it!", and building any of them loses.
+  Moving F5–F6 to J7–J8 finishes a narrowest line that isn't listed, and wins. Of 726 losing scoops
+  in 900 games, 29 could be stopped by building an unlisted line, and by no listed one.
+- **A long line can give way before its hint's hour,** as README.md and *How to play* warn. Play
+  Pistachio Steps with the first two rows of boards above, but tilt G and then E. Lock F at 2 pm.
+  "4 boards seal tables 2 and 6" says "Pouring at H tops it at 4 pm". Press *Build 2*, and it says
+  3 pm, at I. That scoop does spoil table 2, even with the line finished. Of 3,883 such hints, 13
+  lost a table in the very next round, before their hour.
+- **The letter keys need a Latin layout.** With a Russian one, the Z key took nothing back.
