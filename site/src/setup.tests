@@ -1,6 +1,6 @@
 import test_tabs { BrowserTab, becomes_true, css, open_blank_tab, open_tab, role, wait }
 import ./helpers {
-  begin, cart, click_gap, color, fates, has_board, hour_tab, ledger, let_it_drop, lock_at,
+  begin, cart, click_at, click_gap, color, fates, has_board, hour_tab, ledger, let_it_drop, lock_at,
   open_hours, open_page, outlook, pour_at, scoop, stars,
 }
 
@@ -294,6 +294,45 @@ test "two tabs play their own games, and the one that changed last is kept" {
   first.click("Lock the tilt")
   second.reload()
   expect moment(second) == "Piazza Vaniglia | noon | Sweeper, to your boards"
+}
+
+// A test can't go to another site. But any other address leaves this page alive for Back, as that
+// would, and opens the game afresh.
+fn open_by_address(tab: BrowserTab) { tab.visit("/?again") }
+
+test "Back and Forward carry on the game that was played last" {
+  set_time_limit(120s)
+  tab = open_page()
+  pour_at(tab, 5)
+  expect ledger(tab) == ["12", "11", "1"]
+  open_by_address(tab)
+  for _ in 0..4 { pour_at(tab, 5) }
+  tab.back()
+  expect moment(tab) == "Piazza Vaniglia | 5 pm | Cone, pick your spot"
+  expect tab.texts(css(".spoiled")) == ["3", "4"] and ledger(tab) == ["80", "68", "12"]
+  expect notices(tab) == "Welcome back. It’s 5 pm."
+  click_at(tab, 160, 200)
+  tab.forward()
+  expect moment(tab) == "Piazza Vaniglia | 5 pm | Cone, pick your spot" and tab.value("Tilt") == "1"
+  tab.reload()
+  expect moment(tab) == "Piazza Vaniglia | 5 pm | Cone, pick your spot" and tab.value("Tilt") == "1"
+}
+
+test "a scoop that was left falling doesn't land after Back" {
+  set_time_limit(120s)
+  tab = open_page()
+  for button in ["Lock the tilt", "Let it drop"] { tab.click(button) }
+  wait(300ms)
+  open_by_address(tab)
+  let_it_drop(tab)
+  for _ in 0..3 { pour_at(tab, 5) }
+  tab.back()
+  wait(10s)
+  expect moment(tab) == "Piazza Vaniglia | 4 pm | Cone, pick your spot"
+  expect ledger(tab) == ["60", "51", "9"]
+  tab.reload()
+  expect moment(tab) == "Piazza Vaniglia | 4 pm | Cone, pick your spot"
+  expect ledger(tab) == ["60", "51", "9"]
 }
 
 // This is as the page wrote it before it kept games.
