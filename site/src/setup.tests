@@ -1,7 +1,7 @@
 import test_tabs { BrowserTab, becomes_true, css, open_blank_tab, open_tab, role, wait }
 import ./helpers {
   begin, cart, click_at, click_gap, color, fates, has_board, hour_tab, ledger, let_it_drop, lock_at,
-  open_hours, open_page, outlook, pour_at, scoop, stars,
+  open_hours, open_page, outlook, point, pour_at, scoop, stars,
 }
 
 with test_tabs
@@ -333,6 +333,79 @@ test "a scoop that was left falling doesn't land after Back" {
   tab.reload()
   expect moment(tab) == "Piazza Vaniglia | 4 pm | Cone, pick your spot"
   expect ledger(tab) == ["60", "51", "9"]
+}
+
+type Doing =
+  | nothing
+  | dropping
+  | rival_tilting
+  | rival_sweeping
+  | looking
+  | choosing
+  | reading
+  | carrying
+  | stepping
+
+fn get_busy(tab: BrowserTab, doing: Doing) {
+  if doing == :rival_sweeping { begin(tab, ["Sharp", "The cone"]) }
+  lock_at(tab, 1)
+  match doing {
+    :nothing | :rival_sweeping => {}
+    :dropping => tab.click("Let it drop")
+    :rival_tilting => begin(tab, ["Sharp", "The sweeper"])
+    :looking => tab.click(hour_tab("2 pm"))
+    :choosing => tab.click("New game")
+    :reading => tab.click("How to play")
+    :carrying => {
+      click_gap(tab, :piazza, "B4", "C4")
+      tab.pointer_down()
+    }
+    :stepping => tab.press("down")
+  }
+
+  wait(650ms)
+}
+
+fn all_that_is_kept(tab: BrowserTab) -> List<(Text, Text?)> {
+  tab.stored_keys(:local).map(key => (key, tab.stored(:local, key)))
+}
+
+test "whatever was under way, a page that Back brings back is like one that's opened afresh" {
+  set_time_limit(120s)
+  (doing, has_played_since) = (Doing.all[each(0..9)], each(true, false))
+  tab = open_page()
+  get_busy(tab, doing)
+  open_by_address(tab)
+  if has_played_since {
+    begin(tab, ["Mango Market", "A friend"])
+    pour_at(tab, 4)
+    for button in ["Lock the tilt", "Mute"] { tab.click(button) }
+  }
+
+  fresh = open_blank_tab(browser: "fresh")
+  for (key, text) in all_that_is_kept(tab) { fresh.store(:local, key, text) }
+  fresh.visit("/")
+  fresh.set_frame_rate(2)
+  tab.back()
+  if doing == :carrying {
+    point(tab, 760, 539)
+    tab.pointer_up()
+  }
+
+  for time in [0s, 2s, 8s] {
+    wait(time)
+    expect tab.screen() == fresh.screen() and all_that_is_kept(tab) == all_that_is_kept(fresh)
+  }
+}
+
+test "Back doesn't lose a game that the browser wouldn't keep" {
+  tab = open_page()
+  tab.set_storage_full(true)
+  pour_at(tab, 5)
+  open_by_address(tab)
+  expect ledger(tab) == ["0", "0", "0"]
+  tab.back()
+  expect ledger(tab) == ["12", "11", "1"] and tab.count(role(:alert)) == 0
 }
 
 // This is as the page wrote it before it kept games.
