@@ -43,13 +43,16 @@ turn, with its earlier hours. The page briefly says "Welcome back" and the hour,
 noon or the game is over. A finished game comes back finished, and one that has gone back still
 earns no star. *Start*, *Play again* and *Swap sides* each replace the kept game.
 
+- Coming to the page by the browser's Back or Forward does what a reload does. It carries on the
+  game that you last played, and nothing that was under way when you left goes on.
 - A scoop that was still dropping is back in the cone, and waits for *Let it drop* again.
 - If the page was making its move, it finishes that same move.
 - Each tab plays its own game, and the one that changed last is kept. Looking isn't a change.
 - If there's no kept game, or it can't be read or breaks the rules, a new one begins with your last
   choices, and your stars stay.
-- If the browser won't keep the game, you can still play, and aren't warned at each move. A browser
-  that's killed may lose the last minute's moves.
+- If the browser won't keep the game, you can still play, and aren't warned at each move. Back
+  then still has your game, if the browser kept the page alive. A browser that's killed may lose
+  the last minute's moves.
 
 ## The whole afternoon
 
@@ -169,6 +172,8 @@ storage or a killed browser can still cost you the game, as *Coming back* says.
 - Only tested, on the page, by the examples in the tests: that each change is saved, with its
   square, rival and side, and that the page opens with it. Also the welcome, reloads while a scoop
   drops or the page moves, two tabs, a damaged game, full storage, and that the stars stay.
+- Only tested, on the page: that Back gives what a fresh page would, after leaving it at nine kinds
+  of moment, with and without playing in between.
 
 Page tests play by mouse, touch and keyboard, and read back the forecast, the hints, the totals and
 some of the canvas's pixels. They get the canvas's words and their places from the pen that writes

@@ -9,6 +9,7 @@ import ./keys
 import ./new_game { NewGame }
 import ./outlook { Outlook }
 import ./picture/pen { Nobody, Onlooker }
+import ./play
 import ./setup
 import ./stage { Stage }
 import ./turn { Turn }
@@ -18,6 +19,13 @@ with Onlooker = Nobody {}
 view Page() {
   var is_choosing = false
   var is_reading_help = false
+
+  task close_dialogs {
+    restart on play.times_reopened
+
+    @is_choosing = false
+    @is_reading_help = false
+  }
 
   <main class="light" on.keydown={keys.press(event)}>
     <header>

@@ -65,12 +65,12 @@ pub view Help(on.close) {
     </p>
     <h3>"Coming back"</h3>
     <p>
-      "This browser keeps your game, as it keeps your stars. Reload the page or open it later, and "
-      "the game that you last played carries on at its present hour, with its earlier hours still "
-      "there. A scoop that was still dropping waits for "<b>"Let it drop"</b>" again, and a "
-      "finished game comes back finished. "<b>"Start"</b>", "<b>"Play again"</b>" and "
-      <b>"Swap sides"</b>" each replace the kept game. If none could be kept or read, a new one "
-      "begins with your last choices."
+      "This browser keeps your game, as it keeps your stars. Reload the page, open it later or "
+      "go Back to it, and the game that you last played carries on at its present hour, with its "
+      "earlier hours still there. A scoop that was still dropping waits for "<b>"Let it drop"</b>
+      " again, and a finished game comes back finished. "<b>"Start"</b>", "<b>"Play again"</b>
+      " and "<b>"Swap sides"</b>" each replace the kept game. If none could be kept or read, a new "
+      "one begins with your last choices."
     </p>
     <details><summary>"Keys"</summary><shortcuts.Sheet commands={keys.commands}/></details>
     <footer><button class="primary" on.click={on.close()}>"Back to the square"</button></footer>

@@ -1,4 +1,5 @@
 // The game in progress, and the steps of a round as they play out on the page.
+import browser
 import widgets/toasts
 import ./picture/motion { Drop, fall_time }
 import ./picture/tints { show_flow, show_landing, tints_after }
@@ -34,6 +35,9 @@ fn game_to_open() -> Opening {
 pub var chosen = @opening.setup
 pub var afternoon = @opening.afternoon
 pub var drop = Drop.waiting
+
+// Whatever is under way starts over when this changes, as it would at a reload.
+pub var times_reopened = 0
 
 // The page's cone has chosen its tilt, and is about to lock it. A reload doesn't let it choose
 // again.
@@ -92,24 +96,52 @@ task keep_game {
 }
 
 task welcome_back {
+  restart on @times_reopened
+
   if @game.round > 0 and @game.winner() is none {
     toasts.show("Welcome back. It’s {wording.hour(@game.round)}.")
   }
 }
 
-task open_first_game {
+task let_the_rival_carry_on {
+  restart on @times_reopened
+
   is_rival_sweeping = @game.turn() == :sweeper and not @chosen.is_person(:sweeper)
   has_rival_swept = is_rival_sweeping and rival_moves().is_empty()
   if not has_rival_swept { rival_turn() }
 }
 
-pub fn start(next: Setup) {
+// A browser may keep a page alive when it's left, and bring it back as it was for Back or Forward.
+task reopen_when_brought_back {
+  window.on_pageshow(event => {
+    if event.persisted { reopen() }
+  })
+}
+
+action reopen() {
+  restart if running
+
+  setup.read_again()
+  switch_to(game_to_open())
+
+  // A test browser's clock only now catches up with the time away, which would end the welcome.
+  await sleep(0ms)
+  @times_reopened += 1
+}
+
+fn switch_to(take next: Opening) {
   drop_scoop.stop()
-  @chosen = next
-  @afternoon = Afternoon(next.plaza.square())
-  @shown = next.plaza.square()
+  rival_turn.stop()
+  @chosen = next.setup
+  @shown = copy next.afternoon.game.square
+  @tints = tints_after(next.afternoon.played)
   @drop = :waiting
-  @has_rival_tilted = false
+  @has_rival_tilted = next.has_rival_tilted
+  @afternoon = next.afternoon
+}
+
+pub fn start(next: Setup) {
+  switch_to(Opening { setup: next, afternoon: Afternoon(next.plaza.square()) })
   setup.remember(next)
 
   // This tab's game may be just as it was, while another tab's is the one that's kept.

@@ -40,3 +40,9 @@ live kept = storage.slot<KeptGame?>("great-cone-game", none, shows_notice: false
 
 pub fn kept_game() -> KeptGame? { @kept.value }
 pub fn keep(take game: KeptGame) { @kept.set(game) }
+
+// A page that's waiting for Back doesn't hear what's saved meanwhile.
+pub fn read_again() {
+  @memory.read_again()
+  @kept.read_again()
+}

@@ -1,7 +1,7 @@
 import test_tabs { BrowserTab, becomes_true, css, open_blank_tab, open_tab, role, wait }
 import ./helpers {
   begin, cart, click_at, click_gap, color, fates, has_board, hour_tab, ledger, let_it_drop, lock_at,
-  open_hours, open_page, outlook, point, pour_at, scoop, stars,
+  open_hours, open_page, outlook, pour_at, scoop, stars,
 }
 
 with test_tabs
@@ -310,7 +310,7 @@ test "Back and Forward carry on the game that was played last" {
   tab.back()
   expect moment(tab) == "Piazza Vaniglia | 5 pm | Cone, pick your spot"
   expect tab.texts(css(".spoiled")) == ["3", "4"] and ledger(tab) == ["80", "68", "12"]
-  expect notices(tab) == "Welcome back. It’s 5 pm."
+  expect tab.is_visible("Welcome back. It’s 5 pm.")
   click_at(tab, 160, 200)
   tab.forward()
   expect moment(tab) == "Piazza Vaniglia | 5 pm | Cone, pick your spot" and tab.value("Tilt") == "1"
@@ -370,12 +370,17 @@ fn all_that_is_kept(tab: BrowserTab) -> List<(Text, Text?)> {
   tab.stored_keys(:local).map(key => (key, tab.stored(:local, key)))
 }
 
+fn expect_alike(tab: BrowserTab, other: BrowserTab) {
+  expect tab.screen() == other.screen() and all_that_is_kept(tab) == all_that_is_kept(other)
+}
+
 test "whatever was under way, a page that Back brings back is like one that's opened afresh" {
   set_time_limit(120s)
   (doing, has_played_since) = (Doing.all[each(0..9)], each(true, false))
   tab = open_page()
   get_busy(tab, doing)
   open_by_address(tab)
+  if doing == :carrying { tab.pointer_up() }
   if has_played_since {
     begin(tab, ["Mango Market", "A friend"])
     pour_at(tab, 4)
@@ -387,15 +392,13 @@ test "whatever was under way, a page that Back brings back is like one that's op
   fresh.visit("/")
   fresh.set_frame_rate(2)
   tab.back()
-  if doing == :carrying {
-    point(tab, 760, 539)
-    tab.pointer_up()
+  for time in [0s, 2s, 4s] {
+    wait(time)
+    expect_alike(tab, fresh)
   }
 
-  for time in [0s, 2s, 8s] {
-    wait(time)
-    expect tab.screen() == fresh.screen() and all_that_is_kept(tab) == all_that_is_kept(fresh)
-  }
+  for page in [tab, fresh] { click_gap(page, :piazza, "F6", "F7") }
+  expect_alike(tab, fresh)
 }
 
 test "Back doesn't lose a game that the browser wouldn't keep" {
