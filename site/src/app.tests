@@ -1,5 +1,10 @@
-import test_tabs { css }
-import ./helpers { click_at, color, ledger, let_it_drop, open_page }
+import test_tabs { BrowserTab, css, wait }
+import ./helpers {
+  Screen, cart, click_at, color, has_board, ledger, let_it_drop, open_page, open_phone,
+}
+import ./picture/layout { middle_of }
+import ./rules/helpers as rule_helpers { gap }
+import ./rules/plazas { Plaza }
 
 with test_tabs
 
@@ -57,6 +62,50 @@ test "the page fits a phone" {
   tab.resize(360, 740)
   tab.click("Lock the tilt")
   expect not tab.overflows_horizontally(css("html"))
+}
+
+// Swipes where a right thumb rests, well clear of the screen's edge.
+fn swipe_up(tab: BrowserTab, screen: Screen) {
+  page = tab.bounding_box(css("main"))
+  (x, y) = (F64(screen.width - 120) - page.x, F64(screen.height / 2) - page.y)
+  tab.finger_down(css("main"), x, y + 60.0)
+  tab.finger_move(css("main"), x, y - 60.0)
+  tab.finger_up()
+}
+
+// Drags a finger from one gap to another, which is a tap if they're the same.
+fn touch_gaps(tab: BrowserTab, from: (Str, Str), to: (Str, Str)) {
+  scale = tab.bounding_box(css("canvas")).width / 960.0
+  start = middle_of(Plaza.piazza.square(), gap(from.0, from.1))
+  end = middle_of(Plaza.piazza.square(), gap(to.0, to.1))
+  tab.finger_down(css("canvas"), start.x * scale, start.y * scale)
+  if from != to { tab.finger_move(css("canvas"), end.x * scale, end.y * scale) }
+  tab.finger_up()
+}
+
+test "a turn can be played by touch on a phone that's held sideways" {
+  set_time_limit(120s)
+  (width, height) = [(640, 360), (568, 320), (667, 375), (844, 390)][each(0..4)]
+  screen = Screen { width, height }
+  tab = open_phone(screen)
+
+  // A key locks the tilt, since a test's own tap would scroll to the button.
+  tab.press("e")
+  for _ in 0..6 {
+    if not screen.shows(tab.bounding_box("Let it drop")) { swipe_up(tab, screen) }
+  }
+
+  expect cart(tab) == "2 moves left · 5 boards in the cart"
+  expect screen.shows(tab.bounding_box("Let it drop"))
+  expect screen.shows(tab.bounding_box(css("canvas")))
+  touch_gaps(tab, ("E4", "E5"), ("E4", "E5"))
+  expect has_board(tab, "E4", "E5")
+  touch_gaps(tab, ("E4", "E5"), ("E7", "E8"))
+  expect has_board(tab, "E7", "E8") and not has_board(tab, "E4", "E5")
+  expect cart(tab) == "1 move left · 4 boards in the cart"
+  tab.tap("Let it drop")
+  wait(5s)
+  expect tab.has_text(css(".day h2"), "It’s 1 pm") and ledger(tab) == ["12", "11", "1"]
 }
 
 test "random presses break nothing" {

@@ -1,5 +1,5 @@
 // Steps that the page tests share. Points are in the picture's own units, 960 across.
-import test_tabs { BrowserTab, css, open_tab, wait }
+import test_tabs { BoundingBox, BrowserTab, css, open_blank_tab, open_tab, wait }
 import ./picture/layout { middle_of }
 import ./rules/helpers { gap }
 import ./rules/plazas { Plaza }
@@ -7,6 +7,26 @@ import ./rules/plazas { Plaza }
 // Opens a game for two people, so that a test can play both sides.
 pub fn open_page() -> BrowserTab {
   tab = open_tab("/")
+  tab.set_frame_rate(2)
+  begin(tab, ["A friend"])
+  tab
+}
+
+pub data Screen { width: Int, height: Int }
+
+pub fn Screen.shows(self, box: BoundingBox) -> Bool {
+  box.x >= 0.0
+    and box.y >= 0.0
+    and box.x + box.width <= F64(@width)
+    and box.y + box.height <= F64(@height)
+}
+
+// The same as open_page, on a touch screen.
+pub fn open_phone(screen: Screen) -> BrowserTab {
+  tab = open_blank_tab()
+  tab.add_touch_screen()
+  tab.resize(screen.width, screen.height)
+  tab.visit("/")
   tab.set_frame_rate(2)
   begin(tab, ["A friend"])
   tab
