@@ -108,6 +108,39 @@ test "a turn can be played by touch on a phone that's held sideways" {
   expect tab.has_text(css(".day h2"), "It’s 1 pm") and ledger(tab) == ["12", "11", "1"]
 }
 
+test "any screen that's held sideways shows the whole picture, and has room beside it to swipe" {
+  set_time_limit(120s)
+  tab = open_phone(Screen { width: 568, height: 320 })
+  for width in [568, 640, 740, 844, 895, 896, 932, 1024, 1366] {
+    for height in [320, 360, 430, 519, 520, 600, 768].filter(height => height < width) {
+      tab.resize(width, height)
+      picture = tab.bounding_box(css("canvas"))
+      expect Screen { width, height }.shows(picture) and picture.width >= 300.0
+      expect F64(width) - (picture.x + picture.width) >= 200.0
+      expect not tab.overflows_horizontally(css("html, aside, .day, .day button"))
+    }
+  }
+}
+
+test "swipes reach every control on the smallest screen, and change nothing" {
+  set_time_limit(120s)
+  screen = Screen { width: 568, height: 320 }
+  tab = open_phone(screen)
+  if each(false, true) { tab.press("e") }
+  before = tab.stored(:local, "great-cone-game")
+  controls = css("button, input")
+  var was_seen = List.filled(tab.bounding_boxes(controls).size, false)
+  for _ in 0..12 {
+    for i, box in tab.bounding_boxes(controls) {
+      if screen.shows(box) { was_seen[i] = true }
+    }
+
+    swipe_up(tab, screen)
+  }
+
+  expect not was_seen.has(false) and tab.stored(:local, "great-cone-game") == before
+}
+
 test "random presses break nothing" {
   set_time_limit(120s)
   tab = open_page()
