@@ -3,7 +3,8 @@
 A giant ice cream floods a town square, and a street sweeper with five boards tries to keep half
 the cafe tables clean until sunset. Play either side, in one of three squares, against the page or
 a friend. It's a web page drawn on a 2D canvas and written in Stet, whose pages are experimental.
-It has been tried only in Chromium.
+It has been tried only in Chromium. The smallest screen that it's made for is 568 by 320, held
+either way.
 
     stet run --watch    # serves the page, and prints its address
     stet test           # runs the tests, which need Node 22.15 or later and Chromium
@@ -34,6 +35,9 @@ tilt is locked, a hint warns instead if this scoop would get in before the line 
 
 The arrow keys tilt the cone or pick a stone, W, A, S and D stand or lift a board on that stone's
 sides, E ends a turn and Z takes it back.
+
+On a phone that's held sideways, the whole picture stays at the left, and everything else scrolls
+beside it. A swipe there changes nothing, even if it begins on the slider.
 
 ## Coming back
 

@@ -44,3 +44,26 @@ aside { display: flex; flex-direction: column; gap: 0.8rem }
   main > header, .afternoon { grid-area: auto }
   h1 { font-size: 1.35rem }
 }
+
+/* A swipe on the picture is a move. So on a small screen that's held sideways, the picture stays put
+   at the left, and everything else scrolls beside it. */
+@media (orientation: landscape) and ((width < 56rem) or (height < 32.5rem)) {
+  main {
+    grid-template-columns: minmax(0, calc((100svh - 1rem) * 960 / 830)) minmax(clamp(15rem, 36vw, 23rem), 1fr);
+    grid-template-rows: auto auto 1fr;
+    column-gap: 0.5rem;
+    max-width: 64rem;
+    margin-inline: auto;
+    padding: 0.5rem;
+  }
+
+  main > header { grid-column: 2 }
+  h1 { font-size: 1.2rem }
+  .afternoon { display: contents }
+  .afternoon [role="tabpanel"] { position: sticky; top: 0.5rem; grid-area: 1 / 1 / 4; align-self: start }
+  .day { container-type: inline-size }
+
+  @container (width < 23rem) {
+    .day [role="tablist"] { grid-template-columns: repeat(4, minmax(0, 1fr)) }
+  }
+}

@@ -1,6 +1,6 @@
 import test_tabs { BrowserTab, css, wait }
 import ./helpers {
-  Screen, cart, click_at, color, has_board, ledger, let_it_drop, open_page, open_phone,
+  Screen, cart, click_at, color, has_board, ledger, let_it_drop, open_page, open_phone, scoop,
 }
 import ./picture/layout { middle_of }
 import ./rules/helpers as rule_helpers { gap }
@@ -139,6 +139,18 @@ test "swipes reach every control on the smallest screen, and change nothing" {
   }
 
   expect not was_seen.has(false) and tab.stored(:local, "great-cone-game") == before
+}
+
+test "a swipe that begins on the slider leaves the tilt alone, but a drag along it tilts" {
+  tab = open_phone(Screen { width: 640, height: 360 })
+  tab.finger_down("Tilt", 190, 16)
+  tab.finger_move("Tilt", 190, -100)
+  tab.finger_up()
+  expect scoop(tab).starts_with("12 units of strawberry on F1") and tab.value("Tilt") == "5"
+  tab.finger_down("Tilt", 107, 16)
+  tab.finger_move("Tilt", 0, 16)
+  tab.finger_up()
+  expect scoop(tab).starts_with("12 units of strawberry on B1")
 }
 
 test "random presses break nothing" {

@@ -7,7 +7,7 @@ b { display: grid; place-items: center; width: 100%; height: 1.9rem; border-radi
 b + small { padding: 0 0.25rem; border-radius: 0.6rem; font-size: 0.8rem; line-height: 1.3; white-space: nowrap }
 .now { background: var(--ink); color: white }
 
-@media (width < 56rem) {
+@media (width < 56rem), (height < 32.5rem) {
   .day { grid-template-columns: minmax(0, 1fr) }
   h2 { display: flex; align-items: baseline; justify-content: space-between }
 }

@@ -78,7 +78,10 @@ view Visit() {
   </div>
 }
 
+// A finger moves the slider as soon as it lands. If it goes on to scroll the page, that's undone.
 view TiltSlider() {
+  var tilt_before = play.game.tilt
+
   <input
     class="controls"
     type="range"
@@ -88,6 +91,8 @@ view TiltSlider() {
     max={rightmost_tilt}
     value={play.game.tilt}
     on.input={play.aim(value)}
+    on.pointerdown={@tilt_before = play.game.tilt}
+    on.pointercancel={play.aim(@tilt_before)}
   />
 }
 
