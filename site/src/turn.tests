@@ -1,5 +1,9 @@
+import json
 import test_tabs { BoundingBox, BrowserTab, css, wait }
-import ./helpers { begin, hour_tab, open_page }
+import ./helpers { Screen, begin, hour_tab, open_page, open_phone }
+import ./rules/afternoon { Afternoon }
+import ./rules/rivals { moves_to_come }
+import ./setup { KeptGame }
 
 with test_tabs
 
@@ -27,4 +31,60 @@ test "one click too many leaves a lost game alone, and one on Swap sides replace
   expect tab.is_visible("Not this time") and tab.is_enabled(hour_tab("noon"))
   tab.click("Swap sides")
   expect tab.is_visible("Cone, pick your spot") and tab.has_text(css(".day h2"), "It’s noon")
+}
+
+// A game in the piazza whose last scoop is about to drop. It has gone back, since that makes for
+// the longest ending.
+fn last_scoop(chosen: Setup, winner: Side) -> Text {
+  tilts: List<Int> = if winner == :cone { [1, 1, 1, 9, 9, 9, 9] } else { [1, 1, 1, 1, 1, 1, 1, 1] }
+  var afternoon = Afternoon(chosen.plaza.square())
+  for tilt in tilts {
+    afternoon.drop_scoop()
+    afternoon.aim(tilt)
+    afternoon.lock_tilt()
+    for move in moves_to_come(afternoon.game, true) { afternoon.move_board(move) }
+  }
+
+  var diary = afternoon.diary()
+  diary.has_gone_back = true
+  json.encode(KeptGame { setup: chosen, diary })
+}
+
+test "however a game ends, no control comes to where Let it drop was" {
+  set_time_limit(180s)
+  endings: List<(Setup, Side, Str)> = [
+    (Setup { side: :sweeper }, :cone, "Not this time"),
+    (Setup { side: :sweeper }, :sweeper, "You win!"),
+    (Setup { side: :cone }, :cone, "You win!"),
+    (Setup { rival: :friend }, :sweeper, "Well played, both"),
+  ]
+  (chosen, winner, heading) = endings[each(0..4)]
+  is_touch = each(false, true)
+  tab = if is_touch { open_phone(Screen { width: 390, height: 800 }) } else { open_page() }
+  sizes: List<(Int, Int)> = if is_touch {
+    [(390, 800), (320, 568), (568, 320), (844, 390)]
+  } else {
+    [(1280, 800), (1280, 560), (390, 800)]
+  }
+
+  for (width, height) in sizes {
+    for is_scrolled in [false, true] {
+      tab.resize(width, height)
+      tab.store(:local, "great-cone-game", last_scoop(chosen, winner))
+      tab.reload()
+      wait(6s)
+      tab.hover("Let it drop")
+
+      // The ending has less to show, so it might pull back a page that's scrolled far down.
+      if is_scrolled {
+        tab.scroll_by("Let it drop", 0, tab.bounding_box("Let it drop").y - 20.0)
+      }
+
+      button = tab.bounding_box("Let it drop")
+      click_in(tab, button)
+      wait(4s)
+      expect tab.has_text(css(".turn h2"), heading)
+      expect not tab.bounding_boxes(css("button, input")).any(control => control.overlaps(button))
+    }
+  }
 }
