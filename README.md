@@ -20,6 +20,8 @@ There are eight rounds, and the scoops grow from 12 units to 26.
    click a board to lift it, or drag it. Lifting is free, and *Take back* undoes the turn.
 3. **The scoop drops** when you press *Let it drop*, so you always see its final preview first.
 
+When a game ends, no button takes the place of *Let it drop*, so one click too many does nothing.
+
 Cream runs to lower neighbors, a board holds back three units, and each drain swallows up to three
 a round. One unit spoils a table for good, so the cone wins as soon as a fifth table is spoiled.
 

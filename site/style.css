@@ -37,7 +37,7 @@ main > header { display: flex; flex-wrap: wrap; grid-column: 2; align-items: cen
 h1 { width: 100%; margin: 0; color: var(--berry); font-size: 1.7rem; font-style: italic }
 h1 + p { width: 100%; margin: -0.3rem 0 0.1rem }
 
-aside { display: flex; flex-direction: column; gap: 0.8rem }
+aside { display: flex; flex-direction: column; align-self: start; gap: 0.8rem }
 
 @media (width < 56rem) {
   main { grid-template-columns: minmax(0, 40rem); padding: 0.5rem }

@@ -20,6 +20,10 @@ view Page() {
   var is_choosing = false
   var is_reading_help = false
 
+  // The controls keep the height that they had at a press. If they shrank, as at a game's end, a
+  // scrolled page would slide back and bring another button under the pointer.
+  var held_height = 0.0
+
   task close_dialogs {
     restart on play.times_reopened
 
@@ -46,7 +50,9 @@ view Page() {
       </button>
     </header>
     <div class="afternoon"><tabs.Panel id="hours"><Stage/></tabs.Panel><Hours/></div>
-    <aside><Turn/><Outlook/><Tables/><Hints/><Ledger/></aside>
+    <aside style.min-height="{@held_height}px" on.pointerdown={@held_height = event.height}>
+      <Turn/><Outlook/><Tables/><Hints/><Ledger/>
+    </aside>
     if @is_choosing { <NewGame on.close={@is_choosing = false}/> }
     if @is_reading_help { <Help on.close={@is_reading_help = false}/> }
     <toasts.ToastList/>

@@ -6,9 +6,11 @@ p { margin: 0 }
 .forecast { display: grid; align-content: center; min-height: 4.6rem; padding: 0.3rem 0.7rem; border-radius: 10px; background: #e6f6f0 }
 .controls { width: 100%; height: 2rem; margin: 0 }
 
+.epilogue { min-height: 0 }
 .spoils { background: #ffe6e6; color: #8f1515 }
 .cart { display: flex; align-items: center; justify-content: space-between }
 .go { min-height: 2.6rem; font-size: 1rem; font-weight: 700 }
 .cost { height: auto; min-height: 2rem; font-size: 0.8rem; line-height: 1rem }
 .ways { display: grid; grid-auto-columns: 1fr; grid-auto-flow: column; gap: 0.45rem }
+.ways .go { height: auto; padding-inline: 0.4rem; line-height: 1.1; white-space: normal }
 h2 small { font: 0.8rem var(--font-sans) }

@@ -122,6 +122,7 @@ view Forecast() {
   </p>
 }
 
+// This is short enough to end above where Let it drop was, so one click too many wipes no game.
 view Ending(winner: Side) {
   chosen = play.chosen
   other_side: Side = if chosen.side == :cone { :sweeper } else { :cone }
@@ -136,9 +137,13 @@ view Ending(winner: Side) {
       "Not this time"
     }
   </h2>
-  <p class="forecast" role="status">{epilogue(play.game)}</p>
-  <button class="primary go" on.click={play.start(chosen)}>"Play again"</button>
-  if chosen.rival != :friend {
-    <button on.click={play.start(Setup { ..chosen, side: other_side })}>"Swap sides"</button>
-  }
+  <p class="forecast epilogue" role="status">{epilogue(play.game)}</p>
+  <div class="ways">
+    <button class="primary go" on.click={play.start(chosen)}>"Play again"</button>
+    if chosen.rival != :friend {
+      <button class="go" on.click={play.start(Setup { ..chosen, side: other_side })}>
+        "Swap sides"
+      </button>
+    }
+  </div>
 }
