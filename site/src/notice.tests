@@ -1,5 +1,6 @@
-import test_tabs { css, wait }
-import ./helpers { Screen, ledger, open_phone, pour_at }
+import test_tabs { BoundingBox, BrowserTab, css, wait }
+import ./helpers { Screen, click_gap, ledger, open_phone, pour_at }
+import ./picture/layout { picture_height }
 
 with test_tabs
 
@@ -17,4 +18,44 @@ test "the welcome leaves Let it drop free to be tapped" {
   tab.tap("Let it drop")
   wait(5s)
   expect tab.has_text(css(".day h2"), "It’s 3 pm") and ledger(tab) == ["42", "36", "6"]
+}
+
+// The notice is in sight, and over no control and no stone. A tap on it reaches the picture.
+fn expect_a_harmless_notice(tab: BrowserTab, screen: Screen, words: Str) {
+  notice = tab.bounding_box(css(".toast", showing: words))
+  picture = tab.bounding_box(css("canvas"))
+
+  // The columns' letters begin here, just above the first row's planters.
+  sky = picture.height * 305.0 / picture_height
+  stones = BoundingBox { ..picture, y: picture.y + sky, height: picture.height - sky }
+  expect screen.shows(notice) and not notice.overlaps(stones)
+  expect not tab.bounding_boxes(css("button, input")).any(control => control.overlaps(notice))
+  tab.point_at(css("canvas"), notice.x + 20.0 - picture.x, notice.y + 10.0 - picture.y)
+}
+
+test "on any screen, no notice hides a control or a stone, or takes a tap" {
+  set_time_limit(180s)
+  tab = open_phone(Screen { width: 390, height: 800 })
+  pour_at(tab, 5)
+  tab.tap("Lock the tilt")
+  for (upper, lower) in [("E4", "E5"), ("G4", "G5")] { click_gap(tab, :piazza, upper, lower) }
+  for (width, height) in [
+    (390, 800), (320, 568), (568, 320), (844, 390), (1280, 560), (1280, 800),
+  ] {
+    screen = Screen { width, height }
+    tab.resize(width, height)
+
+    // A reload keeps the page where it was scrolled to.
+    for place in ["New game", css(".ledger")] {
+      tab.hover(place)
+      tab.reload()
+      wait(1s)
+      expect_a_harmless_notice(tab, screen, "Welcome back. It’s 1 pm.")
+    }
+
+    wait(5s)
+    expect tab.count(css(".toast")) == 0
+    click_gap(tab, :piazza, "B2", "B3")
+    expect_a_harmless_notice(tab, screen, "No moves left this round.")
+  }
 }
