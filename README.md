@@ -17,7 +17,8 @@ There are eight rounds, and the scoops grow from 12 units to 26.
 
 1. **The cone tilts.** Drag across the picture, and press *Lock the tilt*.
 2. **The sweeper stands up to two boards in new places.** Click between two stones to stand one,
-   click a board to lift it, or drag it. Lifting is free, and *Take back* undoes the turn.
+   click a board to lift it, or drag it. Lifting is free, and *Take back* undoes the turn. If a move
+   is refused, a notice at the top of the picture says why.
 3. **The scoop drops** when you press *Let it drop*, so you always see its final preview first.
 
 When a game ends, no button takes the place of *Let it drop*, so one click too many does nothing.
@@ -49,6 +50,8 @@ turn, with its earlier hours. The page briefly says "Welcome back" and the hour,
 noon or the game is over. A finished game comes back finished, and one that has gone back still
 earns no star. *Start*, *Play again* and *Swap sides* each replace the kept game.
 
+- The welcome is in the picture's sky, and the page scrolls up to it if it's out of sight. It hides
+  no button, slider or stone, and a tap goes through it.
 - Coming to the page by the browser's Back or Forward does what a reload does. It carries on the
   game that you last played, and nothing that was under way when you left goes on.
 - A scoop that was still dropping is back in the cone, and waits for *Let it drop* again.
@@ -188,8 +191,9 @@ over or too faint to read. No test listens to the sounds.
 
 ## Stet's parts
 
-The page uses the starter's look, icons, and the dialog, toasts, shortcuts and tabs widgets. The
-hours are tabs, with the picture as their panel. It leaves out extra/undo, since the rules already
-keep the boards as the round began, which is all that *Take back* needs, and since an earlier hour
-has to be read without undoing anything. The new game's choices are pressed buttons and not tabs,
-since they switch no panel.
+The page uses the starter's look, icons, and the dialog, shortcuts and tabs widgets. The
+hours are tabs, with the picture as their panel. It leaves out toasts, which float over the window
+and take taps, since on a phone any corner of it may have a button or a stone. It leaves out
+extra/undo, since the rules already keep the boards as the round began, which is all that *Take back*
+needs, and since an earlier hour has to be read without undoing anything. The new game's choices are
+pressed buttons and not tabs, since they switch no panel.

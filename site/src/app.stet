@@ -1,6 +1,5 @@
 import icons { Icon }
 import widgets/tabs
-import widgets/toasts
 import ./figures { Ledger, Tables }
 import ./help { Help }
 import ./hints { Hints }
@@ -55,6 +54,5 @@ view Page() {
     </aside>
     if @is_choosing { <NewGame on.close={@is_choosing = false}/> }
     if @is_reading_help { <Help on.close={@is_reading_help = false}/> }
-    <toasts.ToastList/>
   </main>
 }

@@ -1,6 +1,6 @@
 // The game in progress, and the steps of a round as they play out on the page.
 import browser
-import widgets/toasts
+import ./notice
 import ./picture/motion { Drop, fall_time }
 import ./picture/tints { show_flow, show_landing, tints_after }
 import ./rules/afternoon { Afternoon }
@@ -99,7 +99,7 @@ task welcome_back {
   restart on @times_reopened
 
   if @game.round > 0 and @game.winner() is none {
-    toasts.show("Welcome back. It’s {wording.hour(@game.round)}.")
+    notice.welcome("Welcome back. It’s {wording.hour(@game.round)}.")
   }
 }
 
@@ -132,6 +132,7 @@ action reopen() {
 fn switch_to(take next: Opening) {
   drop_scoop.stop()
   rival_turn.stop()
+  notice.clear()
   @chosen = next.setup
   @shown = copy next.afternoon.game.square
   @tints = tints_after(next.afternoon.played)
@@ -156,7 +157,7 @@ pub fn aim(tilt: Tilt) {
 pub fn move_board(move: Move) {
   if @side_to_play != :sweeper { return }
   @afternoon.move_board(move) catch refusal {
-    return toasts.show(wording.excuse(refusal), duration: 3s)
+    return notice.refuse(wording.excuse(refusal))
   }
 
   sound.knock()

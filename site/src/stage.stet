@@ -7,6 +7,7 @@ import ./picture/tints { tints_after }
 import ./hand
 import ./hints
 import ./keys
+import ./notice { Notice }
 import ./wording { describe_stone, visit_title }
 import ./picture/motion { Motion, Scene }
 import ./play
@@ -50,6 +51,8 @@ pub view Stage() {
       <p class="banner {winner.name}">
         if winner == :sweeper { "The sweeper saves the day" } else { "The cone takes the square" }
       </p>
+    } else if not play.is_visiting {
+      <Notice/>
     }
   </div>
 }
