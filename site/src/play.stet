@@ -118,14 +118,9 @@ task reopen_when_brought_back {
   })
 }
 
-action reopen() {
-  restart if running
-
+fn reopen() {
   setup.read_again()
   switch_to(game_to_open())
-
-  // A test browser's clock only now catches up with the time away, which would end the welcome.
-  await sleep(0ms)
   @times_reopened += 1
 }
 
