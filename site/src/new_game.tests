@@ -1,5 +1,6 @@
-import test_tabs { BrowserTab, wait }
-import ./helpers { cart, click_gap, open_page }
+import test_tabs { BrowserTab, css, wait }
+import ./helpers { Screen, cart, click_gap, hour_tab, open_page, open_phone }
+import ./picture/layout { Point }
 
 with test_tabs
 
@@ -35,4 +36,77 @@ test "a double click on Cancel or Start doesn't tilt the cone" {
   tab.click("New game")
   click_twice(tab, "Start")
   expect tab.is_visible("Cone, pick your spot") and tab.value("Tilt") == "5"
+}
+
+fn spot_in(tab: BrowserTab, target: Str, across: F64, down: F64) -> Point {
+  box = tab.bounding_box(target)
+  Point { x: box.x + box.width * across, y: box.y + box.height * down }
+}
+
+fn press_at(tab: BrowserTab, spot: Point, is_touch: Bool) {
+  front = css(if tab.count(css("dialog")) > 0 { "dialog" } else { "html" })
+  box = tab.bounding_box(front)
+  if is_touch {
+    tab.finger_down(front, spot.x - box.x, spot.y - box.y)
+    tab.finger_up()
+  } else {
+    tab.point_at(front, spot.x - box.x, spot.y - box.y)
+    tab.pointer_down()
+    tab.pointer_up()
+  }
+}
+
+// The first press closes the dialog, and the second does nothing. A finger never lands twice on
+// quite the same spot.
+fn expect_to_close_once(tab: BrowserTab, spot: Point, is_touch: Bool) {
+  press_at(tab, spot, is_touch)
+  expect tab.count(css("dialog")) == 0
+  closed = (tab.screen(), tab.stored(:local, "great-cone-game"))
+  wait(120ms)
+  press_at(tab, if is_touch { Point { x: spot.x - 9.0, y: spot.y - 6.0 } } else { spot }, is_touch)
+  wait(1s)
+  expect (tab.screen(), tab.stored(:local, "great-cone-game")) == closed
+}
+
+test "however a dialog is closed, a second press does nothing to what lay behind it" {
+  set_time_limit(180s)
+  (is_touch, is_locked) = (each(false, true), each(false, true))
+  tab = if is_touch { open_phone(Screen { width: 1280, height: 800 }) } else { open_page() }
+  tab.type("Tilt", "2")
+  if is_locked { tab.click("Lock the tilt") }
+
+  // A press outside closes a dialog too, and anything may lie there.
+  behind = [
+    spot_in(tab, css("canvas"), 0.17, 0.54),
+    spot_in(tab, css(".controls"), 0.9, 0.5),
+    spot_in(tab, css(".go"), 0.9, 0.5),
+    spot_in(tab, css(".hint:first-child .small"), 0.5, 0.5),
+    spot_in(tab, hour_tab("1 pm"), 0.5, 0.5),
+  ]
+  for opener in ["New game", "How to play"] {
+    for spot in behind {
+      tab.click(opener)
+      expect_to_close_once(tab, spot, is_touch)
+    }
+  }
+
+  for (opener, closer) in [
+    ("New game", "Cancel"), ("How to play", "Back to the square"), ("New game", "Start"),
+  ] {
+    for (width, height) in [(1280, 800), (1920, 1080), (390, 800), (600, 700), (640, 360)] {
+      tab.resize(width, height)
+      tab.click(opener)
+      tab.hover(closer)
+      expect_to_close_once(tab, spot_in(tab, closer, 0.5, 0.5), is_touch)
+    }
+  }
+}
+
+test "a later click on the same spot is a move again" {
+  tab = open_page()
+  for button in ["Lock the tilt", "New game", "Cancel"] { tab.click(button) }
+  wait(600ms)
+  tab.pointer_down()
+  tab.pointer_up()
+  expect cart(tab) == "1 move left · 4 boards in the cart"
 }
