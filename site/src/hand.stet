@@ -1,5 +1,6 @@
 // Turns what the pointer does on the picture into tilts and moves. A board only moves when the
 // pointer is let go, so a gesture that's interrupted changes nothing.
+import ./double_press
 import ./picture/layout { Point, gap_near, picture_width, tilt_near }
 import ./play
 import ./rules/boards { Move }
@@ -31,7 +32,7 @@ fn gap_under(event: PointerEvent) -> Gap? {
 }
 
 pub fn press(event: PointerEvent) {
-  if event.button != 0 or @gesture is not none { return }
+  if event.button != 0 or @gesture is not none or double_press.is_second_half(event) { return }
   side = play.side_to_play else return
   grip: Grip = match gap_under(event) {
     _ if side == :cone => :cone

@@ -1,6 +1,7 @@
 // The rules, as a player needs them.
 import widgets/dialog
 import widgets/shortcuts
+import ./double_press
 import ./keys
 import ./rules/boards { board_count, moves_per_round }
 import ./rules/flow { board_height }
@@ -8,7 +9,7 @@ import ./rules/game { round_count }
 import ./rules/spill { drain_thirst }
 
 pub view Help(on.close) {
-  <dialog.Dialog class="help" aria-label="How to play" on.close={on.close()}>
+  <dialog.Dialog class="help" aria-label="How to play" on.close={on.close()} on.pointerup={double_press.note_in_dialog(event)}>
     <h2 tabindex="-1" autofocus>"How to play"</h2>
     <p>
       "{round_count} scoops drop before sunset. The sweeper wins by keeping half the cafe tables "

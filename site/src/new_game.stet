@@ -1,5 +1,6 @@
 // The dialog in which a game is chosen. Nothing changes until Start is pressed.
 import widgets/dialog
+import ./double_press
 import ./play
 import ./rules/game { Side }
 import ./rules/plazas { Plaza }
@@ -19,7 +20,11 @@ table rival_words(rival: Rival) -> (Str, Str) {
 pub view NewGame(on.close) {
   var chosen = play.chosen
 
-  <dialog.Dialog aria-label="New game" on.close={on.close()}>
+  <dialog.Dialog
+    aria-label="New game"
+    on.close={on.close()}
+    on.pointerup={double_press.note_in_dialog(event)}
+  >
     <h2>"A new afternoon"</h2>
     <div class="choices" role="group" aria-label="Square">
       for plaza in Plaza.all {

@@ -1,5 +1,5 @@
 import test_tabs { BrowserTab, css, wait }
-import ./helpers { Screen, cart, click_gap, hour_tab, open_page, open_phone }
+import ./helpers { Screen, begin, cart, click_gap, hour_tab, open_page, open_phone }
 import ./picture/layout { Point }
 
 with test_tabs
@@ -43,29 +43,29 @@ fn spot_in(tab: BrowserTab, target: Str, across: F64, down: F64) -> Point {
   Point { x: box.x + box.width * across, y: box.y + box.height * down }
 }
 
-fn press_at(tab: BrowserTab, spot: Point, is_touch: Bool) {
-  front = css(if tab.count(css("dialog")) > 0 { "dialog" } else { "html" })
-  box = tab.bounding_box(front)
-  if is_touch {
-    tab.finger_down(front, spot.x - box.x, spot.y - box.y)
-    tab.finger_up()
-  } else {
-    tab.point_at(front, spot.x - box.x, spot.y - box.y)
-    tab.pointer_down()
-    tab.pointer_up()
-  }
+fn tap_at(tab: BrowserTab, target: Str, spot: Point) {
+  box = tab.bounding_box(target)
+  tab.finger_down(target, spot.x - box.x, spot.y - box.y)
+  tab.finger_up()
 }
 
-// The first press closes the dialog, and the second does nothing. A finger never lands twice on
-// quite the same spot.
-fn expect_to_close_once(tab: BrowserTab, spot: Point, is_touch: Bool) {
-  press_at(tab, spot, is_touch)
-  expect tab.count(css("dialog")) == 0
-  closed = (tab.screen(), tab.stored(:local, "great-cone-game"))
-  wait(120ms)
-  press_at(tab, if is_touch { Point { x: spot.x - 9.0, y: spot.y - 6.0 } } else { spot }, is_touch)
+// A finger never lands twice on quite the same spot.
+fn press_twice(tab: BrowserTab, spot: Point, is_touch: Bool) {
+  if is_touch {
+    tap_at(tab, css("dialog"), spot)
+    wait(120ms)
+    tap_at(tab, css("html"), Point { x: spot.x - 9.0, y: spot.y - 6.0 })
+  } else {
+    box = tab.bounding_box(css("dialog"))
+    tab.point_at(css("dialog"), spot.x - box.x, spot.y - box.y)
+    tab.double_click(css("dialog"))
+  }
+
   wait(1s)
-  expect (tab.screen(), tab.stored(:local, "great-cone-game")) == closed
+}
+
+fn shown_and_kept(tab: BrowserTab) -> (Text, Text?) {
+  (tab.screen(), tab.stored(:local, "great-cone-game"))
 }
 
 test "however a dialog is closed, a second press does nothing to what lay behind it" {
@@ -83,21 +83,29 @@ test "however a dialog is closed, a second press does nothing to what lay behind
     spot_in(tab, css(".hint:first-child .small"), 0.5, 0.5),
     spot_in(tab, hour_tab("1 pm"), 0.5, 0.5),
   ]
+  var before = shown_and_kept(tab)
   for opener in ["New game", "How to play"] {
     for spot in behind {
       tab.click(opener)
-      expect_to_close_once(tab, spot, is_touch)
+      press_twice(tab, spot, is_touch)
+      expect shown_and_kept(tab) == before
     }
   }
 
   for (opener, closer) in [
     ("New game", "Cancel"), ("How to play", "Back to the square"), ("New game", "Start"),
   ] {
+    if closer == "Start" {
+      begin(tab, [])
+      before = shown_and_kept(tab)
+    }
+
     for (width, height) in [(1280, 800), (1920, 1080), (390, 800), (600, 700), (640, 360)] {
       tab.resize(width, height)
       tab.click(opener)
       tab.hover(closer)
-      expect_to_close_once(tab, spot_in(tab, closer, 0.5, 0.5), is_touch)
+      press_twice(tab, spot_in(tab, closer, 0.5, 0.5), is_touch)
+      expect shown_and_kept(tab) == before
     }
   }
 }

@@ -1,4 +1,5 @@
 // The card that says whose turn it is and what the scoop will do, or else how the game ended.
+import ./double_press
 import ./picture/cone { flavor_of }
 import ./play
 import ./rules/game { Side, leftmost_tilt, rightmost_tilt, scoop_size }
@@ -81,6 +82,7 @@ view Visit() {
 // A finger moves the slider as soon as it lands. If it goes on to scroll the page, that's undone.
 view TiltSlider() {
   var tilt_before = play.game.tilt
+  var is_stray_press = false
 
   <input
     class="controls"
@@ -91,7 +93,12 @@ view TiltSlider() {
     max={rightmost_tilt}
     value={play.game.tilt}
     on.input={play.aim(value)}
-    on.pointerdown={@tilt_before = play.game.tilt}
+    on.pointerdown={
+      @tilt_before = play.game.tilt
+      @is_stray_press = double_press.is_second_half(event)
+    }
+    on.mousedown={if @is_stray_press { event.prevent_default() }}
+    on.touchstart={if @is_stray_press { event.prevent_default() }}
     on.pointercancel={play.aim(@tilt_before)}
   />
 }
