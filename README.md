@@ -22,7 +22,8 @@ There are eight rounds, and the scoops grow from 12 units to 26.
 3. **The scoop drops** when you press *Let it drop*, so you always see its final preview first.
 
 When a game ends, no button takes the place of *Let it drop*, so one click too many does nothing.
-A double click or tap that closes a dialog acts once, and does nothing to what lay behind it.
+A double click or tap that closes a dialog or starts a new game acts once, and does nothing to what
+lay behind it.
 
 Cream runs to lower neighbors, a board holds back three units, and each drain swallows up to three
 a round. One unit spoils a table for good, so the cone wins as soon as a fifth table is spoiled.

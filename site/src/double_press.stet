@@ -1,5 +1,5 @@
-// If the first half of a double click or tap closes a dialog, the second falls on what lay behind
-// it. Stet drops that for a button, but the picture and the slider have to ask here.
+// If the first half of a double click or tap closes a dialog or starts a new game, the second falls
+// on something else. Stet drops that for a button, but the picture and the slider have to ask here.
 
 const longest_pause_ms = 500.0
 
@@ -7,17 +7,17 @@ const longest_pause_ms = 500.0
 const mouse_slip = 10.0
 const finger_slip = 40.0
 
-data Press { x: F64, y: F64, time_ms: F64 }
+data Press { x: F64, y: F64, time_ms: F64, slip: F64 }
 
-var last_in_dialog: Press? = none
+var first_half: Press? = none
 
-pub fn note_in_dialog(event: PointerEvent) {
-  @last_in_dialog = Press { x: event.client_x, y: event.client_y, time_ms: event.time_stamp }
+pub fn note_first_half(event: PointerEvent) {
+  slip = if event.touch or event.pen { finger_slip } else { mouse_slip }
+  @first_half = Press { x: event.client_x, y: event.client_y, time_ms: event.time_stamp, slip }
 }
 
 pub fn is_second_half(event: PointerEvent) -> Bool {
-  first = @last_in_dialog else return false
-  slip = if event.touch or event.pen { finger_slip } else { mouse_slip }
+  first = @first_half else return false
   event.time_stamp - first.time_ms <= longest_pause_ms
-    and (event.client_x - first.x).hypot(event.client_y - first.y) <= slip
+    and (event.client_x - first.x).hypot(event.client_y - first.y) <= first.slip
 }

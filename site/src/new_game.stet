@@ -23,7 +23,7 @@ pub view NewGame(on.close) {
   <dialog.Dialog
     aria-label="New game"
     on.close={on.close()}
-    on.pointerup={double_press.note_in_dialog(event)}
+    on.pointerup={double_press.note_first_half(event)}
   >
     <h2>"A new afternoon"</h2>
     <div class="choices" role="group" aria-label="Square">

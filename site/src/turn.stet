@@ -80,9 +80,16 @@ view Visit() {
 }
 
 // A finger moves the slider as soon as it lands. If it goes on to scroll the page, that's undone.
+// A tap that just misses moves it too, and then only a mousedown comes here.
 view TiltSlider() {
   var tilt_before = play.game.tilt
-  var is_stray_press = false
+
+  // Preventing a touch's default isn't enough, since a busy browser doesn't wait to be told.
+  action ignore_input() {
+    restart if running
+
+    await sleep(500ms)
+  }
 
   <input
     class="controls"
@@ -92,13 +99,12 @@ view TiltSlider() {
     min={leftmost_tilt}
     max={rightmost_tilt}
     value={play.game.tilt}
-    on.input={play.aim(value)}
+    on.input={if not ignore_input.running { play.aim(value) }}
     on.pointerdown={
       @tilt_before = play.game.tilt
-      @is_stray_press = double_press.is_second_half(event)
+      if double_press.is_second_half(event) { ignore_input() }
     }
-    on.mousedown={if @is_stray_press { event.prevent_default() }}
-    on.touchstart={if @is_stray_press { event.prevent_default() }}
+    on.mousedown={if double_press.is_second_half(event) { ignore_input() }}
     on.pointercancel={play.aim(@tilt_before)}
   />
 }
@@ -145,7 +151,7 @@ view Ending(winner: Side) {
     }
   </h2>
   <p class="forecast epilogue" role="status">{epilogue(play.game)}</p>
-  <div class="ways">
+  <div class="ways" on.pointerup={double_press.note_first_half(event)}>
     <button class="primary go" on.click={play.start(chosen)}>"Play again"</button>
     if chosen.rival != :friend {
       <button class="go" on.click={play.start(Setup { ..chosen, side: other_side })}>

@@ -1,6 +1,6 @@
 import json
 import test_tabs { BoundingBox, BrowserTab, css, wait }
-import ./helpers { Screen, begin, hour_tab, open_page, open_phone }
+import ./helpers { Screen, begin, hour_tab, let_it_drop, open_page, open_phone }
 import ./rules/afternoon { Afternoon }
 import ./rules/rivals { moves_to_come }
 import ./setup { KeptGame }
@@ -87,4 +87,21 @@ test "however a game ends, no control comes to where Let it drop was" {
       expect not tab.bounding_boxes(css("button, input")).any(control => control.overlaps(button))
     }
   }
+}
+
+test "a double tap on Play again doesn't tilt the new game by the slider that comes beside it" {
+  tab = open_phone(Screen { width: 390, height: 800 })
+  tab.store(:local, "great-cone-game", last_scoop(Setup { rival: :friend }, :sweeper))
+  tab.reload()
+  let_it_drop(tab)
+  (button, card) = (tab.bounding_box("Play again"), tab.bounding_box(css(".turn")))
+  (x, y) = (button.x + 25.0, button.y + button.height)
+  for slip in [-4.0, 8.0] {
+    tab.finger_down(css(".turn"), x - card.x, y + slip - card.y)
+    tab.finger_up()
+    wait(120ms)
+  }
+
+  expect tab.bounding_box("Tilt").overlaps(BoundingBox { x, y: y + 8.0, width: 1, height: 1 })
+  expect tab.value("Tilt") == "5"
 }
