@@ -8,7 +8,7 @@ p { margin: 0 }
 
 .epilogue { min-height: 0 }
 .spoils { background: #ffe6e6; color: #8f1515 }
-.cart { display: flex; align-items: center; justify-content: space-between }
+.cart { display: flex; align-items: center; justify-content: space-between; line-height: 1.1 }
 .go { min-height: 2.6rem; font-size: 1rem; font-weight: 700 }
 .cost { height: auto; min-height: 2rem; font-size: 0.8rem; line-height: 1rem }
 .ways { display: grid; grid-auto-columns: 1fr; grid-auto-flow: column; gap: 0.45rem }
