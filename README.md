@@ -170,9 +170,10 @@ is each step that carries a click or a key to its rule.
 - Only tested, on the page: that no hour can be chosen while a scoop drops or the page moves, which
   every page test checks after each event, and that keys which choose an hour don't also tilt.
 
-**You can reload whenever you like, and carry on with the same game.** What's kept is a diary of
-each round's tilt and boards, which is played through again as the page opens. Another tab, full
-storage or a killed browser can still cost you the game, as *Coming back* says.
+**However you come back, by a reload, the address, Back or Forward, you carry on the game that you
+last played.** What's kept is a diary of each round's tilt and boards, which is played through again
+as the page opens. Another tab, full storage or a killed browser can still cost you the game, as
+*Coming back* says.
 - Proved: a diary reads back from its saved text unchanged. Any game's diary, replayed on the
   square where it began, gives that very game at its present hour: the same turn, tilt, boards,
   moves left, cream, totals and earlier hours, and whether it has gone back.
@@ -185,6 +186,16 @@ storage or a killed browser can still cost you the game, as *Coming back* says.
   drops or the page moves, two tabs, a damaged game, full storage, and that the stars stay.
 - Only tested, on the page: that Back gives what a fresh page would, after leaving it at nine kinds
   of moment, with and without playing in between.
+
+**Closing a dialog without starting a game never changes the game.**
+- Only tested, on the page: double clicks and taps on each button that closes one, at five sizes, and
+  outside it, over the picture and each kind of control. The second press is known by coming within
+  half a second of the first, at about the same spot.
+
+The layout is only tested too, with phones emulated: that the picture fits about sixty sideways
+screens, that swipes reach every control on the smallest, that no ending puts a control where *Let it
+drop* was, and that no notice hides a control or a stone. A refusal does lie over the top stones if
+the sky has been scrolled out of sight.
 
 Page tests play by mouse, touch and keyboard, and read back the forecast, the hints, the totals and
 some of the canvas's pixels. They get the canvas's words and their places from the pen that writes
