@@ -84,6 +84,8 @@ test "however a game ends, no control comes to where Let it drop was" {
       click_in(tab, button)
       wait(4s)
       expect tab.has_text(css(".turn h2"), heading)
+      again = tab.bounding_box("Play again")
+      expect again.y + again.height < button.y
       expect not tab.bounding_boxes(css("button, input")).any(control => control.overlaps(button))
     }
   }
