@@ -49,7 +49,11 @@ view Page() {
       </button>
     </header>
     <div class="afternoon"><tabs.Panel id="hours"><Stage/></tabs.Panel><Hours/></div>
-    <aside class.unanchored={play.drop != :waiting or play.game.winner() is not none} style.min-height="{@held_height}px" on.pointerdown={@held_height = event.height}>
+    <aside
+      class.unanchored={play.drop != :waiting or play.game.winner() is not none}
+      style.min-height="{@held_height}px"
+      on.pointerdown={@held_height = event.height}
+    >
       <Turn/><Outlook/><Tables/><Hints/><Ledger/>
     </aside>
     if @is_choosing { <NewGame on.close={@is_choosing = false}/> }

@@ -9,7 +9,12 @@ import ./rules/game { round_count }
 import ./rules/spill { drain_thirst }
 
 pub view Help(on.close) {
-  <dialog.Dialog class="help" aria-label="How to play" on.close={on.close()} on.pointerup={double_press.note_first_half(event)}>
+  <dialog.Dialog
+    class="help"
+    aria-label="How to play"
+    on.close={on.close()}
+    on.pointerup={double_press.note_first_half(event)}
+  >
     <h2 tabindex="-1" autofocus>"How to play"</h2>
     <p>
       "{round_count} scoops drop before sunset. The sweeper wins by keeping half the cafe tables "

@@ -151,9 +151,7 @@ pub fn aim(tilt: Tilt) {
 
 pub fn move_board(move: Move) {
   if @side_to_play != :sweeper { return }
-  @afternoon.move_board(move) catch refusal {
-    return notice.refuse(wording.excuse(refusal))
-  }
+  @afternoon.move_board(move) catch refusal { return notice.refuse(wording.excuse(refusal)) }
 
   sound.knock()
 }
