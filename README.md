@@ -52,10 +52,10 @@ turn, with its earlier hours. The page briefly says "Welcome back" and the hour,
 noon or the game is over. A finished game comes back finished, and one that has gone back still
 earns no star. *Start*, *Play again* and *Swap sides* each replace the kept game.
 
+- Coming to the page by the browser's Back or Forward does what a reload does. It carries on the
+  game that you last played, and nothing that was under way when you left goes on in the old game.
 - The welcome is in the picture's sky, and the page scrolls up to it if it's out of sight. It hides
   no button, slider or stone, and a tap goes through it.
-- Coming to the page by the browser's Back or Forward does what a reload does. It carries on the
-  game that you last played, and nothing that was under way when you left goes on.
 - A scoop that was still dropping is back in the cone, and waits for *Let it drop* again.
 - If the page was making its move, it finishes that same move.
 - Each tab plays its own game, and the one that changed last is kept. Looking isn't a change.

@@ -401,7 +401,8 @@ test "whatever was under way, a page that Back brings back is like one that's op
   expect_alike(tab, fresh)
 }
 
-test "Back doesn't lose a game that the browser wouldn't keep" {
+test "Back doesn't lose a game that the browser wouldn't keep, until a later one is kept" {
+  set_time_limit(120s)
   tab = open_page()
   tab.set_storage_full(true)
   pour_at(tab, 5)
@@ -409,6 +410,11 @@ test "Back doesn't lose a game that the browser wouldn't keep" {
   expect ledger(tab) == ["0", "0", "0"]
   tab.back()
   expect ledger(tab) == ["12", "11", "1"] and tab.count(role(:alert)) == 0
+  tab.forward()
+  tab.set_storage_full(false)
+  begin(tab, ["Mango Market"])
+  tab.back()
+  expect moment(tab) == "Mango Market | noon | Cone, pick your spot"
 }
 
 // This is as the page wrote it before it kept games.
