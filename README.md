@@ -62,8 +62,8 @@ earns no star. *Start*, *Play again* and *Swap sides* each replace the kept game
 - If there's no kept game, or it can't be read or breaks the rules, a new one begins with your last
   choices, and your stars stay.
 - If the browser won't keep the game, you can still play, and aren't warned at each move. Back
-  then still has your game, if the browser kept the page alive. A browser that's killed may lose
-  the last minute's moves.
+  then still has your game, if the browser kept the page alive and has kept no later game. A browser
+  that's killed may lose the last minute's moves.
 
 ## The whole afternoon
 
