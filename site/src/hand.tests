@@ -35,6 +35,17 @@ test "a click stands a board that saves a table, and another lifts it" {
   expect cart(tab) == "2 moves left · 5 boards in the cart" and color(tab, 200, 535) != board
 }
 
+test "a click with the right button stands no board" {
+  tab = sweeper_turn()
+
+  // This is between E4 and E5.
+  point(tab, 400, 566)
+  tab.right_click(css("canvas"))
+  expect cart(tab) == "2 moves left · 5 boards in the cart"
+  click_at(tab, 400, 566)
+  expect cart(tab) == "1 move left · 4 boards in the cart"
+}
+
 test "a click near the end of a board lifts it too" {
   tab = sweeper_turn()
 

@@ -1,6 +1,7 @@
 // Steps that the page tests share. Points are in the picture's own units, 960 across.
 import test_tabs { BoundingBox, BrowserTab, css, open_blank_tab, open_tab, wait }
 import ./picture/layout { middle_of }
+import ./rules/grid { all_gaps }
 import ./rules/helpers { gap }
 import ./rules/plazas { Plaza }
 
@@ -62,6 +63,18 @@ pub fn has_board(tab: BrowserTab, a: Str, b: Str) -> Bool {
   color(tab, middle.x, middle.y - 4.0) is "0e8f7e" | "dc2626"
 }
 
+// Every board that's painted on the square, in reading order, as in "B2–B3, B4–C4".
+pub fn boards(tab: BrowserTab, plaza: Plaza) -> Text {
+  wait(1s)
+  square = plaza.square()
+  painted = all_gaps().filter(way => {
+    middle = middle_of(square, way)
+    color_now(tab, middle.x, middle.y - 4.0) is "0e8f7e" | "dc2626"
+  })
+
+  painted.map(way => way.name()).join(", ")
+}
+
 // The color there once the picture has caught up, as in "ff9dbb".
 pub fn color(tab: BrowserTab, x: F64, y: F64) -> Text {
   wait(1s)
@@ -90,6 +103,20 @@ pub fn pour_at(tab: BrowserTab, tilt: Int) {
   let_it_drop(tab)
 }
 
+// With all five boards standing, the page is reloaded in the sweeper's turn at 3 pm.
+pub fn come_back_to_an_empty_cart() -> BrowserTab {
+  tab = open_page()
+  for stones in ["B2 B3 J2 J3", "E4 E5 G4 G5", "E7 E8"] {
+    lock_at(tab, 5)
+    for pair in stones.words().list().chunks(2) { click_gap(tab, :piazza, pair[0], pair[1]) }
+    let_it_drop(tab)
+  }
+
+  lock_at(tab, 5)
+  tab.reload()
+  tab
+}
+
 pub fn stars(tab: BrowserTab) -> Int {
   tab.click("New game")
   count = tab.count(css(".won"))
@@ -116,6 +143,7 @@ pub fn fates(tab: BrowserTab) -> Text {
 // The scoop, and then what it will do.
 pub fn scoop(tab: BrowserTab) -> Text { tab.texts(css(".forecast > *")).join(". ") }
 
+pub fn notices(tab: BrowserTab) -> Text { tab.texts(css(".toast")).join(" ") }
 pub fn ledger(tab: BrowserTab) -> List<Text> { tab.texts(css(".ledger dd")) }
 pub fn cart(tab: BrowserTab) -> Text { tab.texts(css(".cart span")).join("") }
 pub fn forecast(tab: BrowserTab) -> Text { tab.texts(css(".forecast span")).join("") }

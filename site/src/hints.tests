@@ -1,5 +1,8 @@
 import test_tabs { BrowserTab, css }
-import ./helpers { begin, cart, click_gap, color, forecast, let_it_drop, open_page }
+import ./helpers {
+  begin, boards, cart, click_gap, color, come_back_to_an_empty_cart, forecast, let_it_drop,
+  open_page,
+}
 
 with test_tabs
 
@@ -162,4 +165,15 @@ test "a line that's built from an empty cart holds until the hour that its hint 
   expect tab.attribute(table, "aria-label") == "Table 6 at A8, threatened, would be spoiled at 6 pm"
   let_it_drop(tab)
   expect tab.attribute(table, "aria-label") == "Table 6 at A8, spoiled"
+}
+
+test "with an empty cart, Build takes the two boards that would be missed least" {
+  set_time_limit(120s)
+  tab = come_back_to_an_empty_cart()
+  hint = css(".hint:nth-child(2) :is(b, small)")
+  expect tab.texts(hint)
+    == ["3 boards seal tables 1, 5 and 7", "2 to place. Pouring at B tops it at 4 pm."]
+  tab.click(css(".hint:nth-child(2) button", text: "Build"))
+  expect boards(tab, :piazza) == "B2–B3, E4–E5, G4–G5, C5–D5, D8–E8"
+  expect tab.texts(hint)[1] == "Complete. Pouring at B tops it at 4 pm."
 }

@@ -1,5 +1,5 @@
 import test_tabs { css, wait }
-import ./helpers { cart, forecast, ledger, open_page }
+import ./helpers { begin, cart, forecast, ledger, open_page }
 
 with test_tabs
 
@@ -31,4 +31,28 @@ test "keys do nothing to the game while the help is open" {
   tab.press("e")
   tab.click("Back to the square")
   expect tab.is_visible("Cone, pick your spot")
+}
+
+test "holding E down ends just one turn" {
+  tab = open_page()
+  tab.key_down("e")
+  for _ in 0..20 {
+    wait(100ms)
+    tab.key_repeat("e")
+  }
+
+  tab.key_up("e")
+  wait(5s)
+  expect tab.is_visible("Sweeper, to your boards") and ledger(tab) == ["0", "0", "0"]
+}
+
+test "the stone that the arrows picked outlasts a new game, but not a reload" {
+  tab = open_page()
+  for key in "e down left".words() { tab.press(key) }
+  spoken = css(".stage .sr-only")
+  begin(tab, [])
+  tab.press("e")
+  expect tab.has_text(spoken, "E4, paving")
+  tab.reload()
+  expect tab.is_visible("Sweeper, to your boards") and tab.texts(spoken).join("") == ""
 }

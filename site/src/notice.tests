@@ -1,8 +1,34 @@
 import test_tabs { BoundingBox, BrowserTab, css, wait }
-import ./helpers { Screen, click_gap, ledger, open_phone, pour_at }
+import ./helpers {
+  Screen, begin, cart, click_gap, come_back_to_an_empty_cart, ledger, notices, open_page,
+  open_phone, pour_at,
+}
 import ./picture/layout { picture_height }
 
 with test_tabs
+
+test "a refusal takes the welcome's place, and stays for three seconds" {
+  set_time_limit(120s)
+  tab = come_back_to_an_empty_cart()
+  expect notices(tab) == "Welcome back. It’s 3 pm."
+  click_gap(tab, :piazza, "G7", "G8")
+  refusal = "The cart is empty. Lift one of your boards first, or drag it here."
+  expect notices(tab) == refusal
+  wait(2s)
+  expect notices(tab) == refusal
+  wait(2s)
+  expect notices(tab) == "" and cart(tab) == "2 moves left · 0 boards in the cart"
+}
+
+test "a new game takes the welcome away at once" {
+  tab = open_page()
+  pour_at(tab, 5)
+  tab.reload()
+  expect notices(tab) == "Welcome back. It’s 1 pm."
+  begin(tab, [])
+  expect notices(tab) == "" and tab.is_visible("Cone, pick your spot")
+  expect tab.has_text(css(".day h2"), "It’s noon")
+}
 
 test "the welcome leaves Let it drop free to be tapped" {
   set_time_limit(120s)

@@ -1,7 +1,7 @@
 import test_tabs { BrowserTab, becomes_true, css, open_blank_tab, open_tab, role, wait }
 import ./helpers {
   begin, cart, click_at, click_gap, color, fates, has_board, hour_tab, ledger, let_it_drop, lock_at,
-  open_hours, open_page, outlook, pour_at, scoop, stars,
+  notices, open_hours, open_page, outlook, pour_at, scoop, stars,
 }
 
 with test_tabs
@@ -18,8 +18,6 @@ fn moment(tab: BrowserTab) -> Text {
   hour = tab.texts(css(".day .now")).join("")
   "{picture.cut(',').0} | {hour} | {tab.texts(css(".turn h2")).join("")}"
 }
-
-fn notices(tab: BrowserTab) -> Text { tab.texts(css(".toast")).join(" ") }
 
 // The square, rival and side that New game offers.
 fn choices(tab: BrowserTab) -> Text {
