@@ -1,5 +1,6 @@
 // The game in progress, and the steps of a round as they play out on the page.
 import browser
+import ./kept_game { KeptGame }
 import ./notice
 import ./picture/motion { Drop, fall_time }
 import ./picture/tints { show_flow, show_landing, tints_after }
@@ -10,7 +11,7 @@ import ./rules/game { Game, Tilt, leftmost_tilt, rightmost_tilt, upright }
 import ./rules/outlook { outlook_of }
 import ./rules/rivals { best_tilts, moves_to_come }
 import ./rules/square { Square }
-import ./setup { KeptGame, Setup }
+import ./setup { Setup }
 import ./sound
 import ./wording
 
@@ -20,7 +21,7 @@ var opening = game_to_open()
 
 // The kept game or, if there's none that can be played, a new one with the last choices.
 fn game_to_open() -> Opening {
-  if setup.kept_game() is some(kept)
+  if kept_game.latest() is some(kept)
       and kept.diary.replay(kept.setup.plaza.square()) is some(resumed) {
     return Opening {
       setup: kept.setup,
@@ -92,7 +93,7 @@ live to_keep = KeptGame {
 task keep_game {
   restart on @to_keep
 
-  setup.keep(@to_keep)
+  kept_game.keep(@to_keep)
 }
 
 task welcome_back {
@@ -119,7 +120,9 @@ task reopen_when_brought_back {
 }
 
 fn reopen() {
+  // A page that's waiting for Back doesn't hear what's saved meanwhile.
   setup.read_again()
+  kept_game.read_again()
   switch_to(game_to_open())
   @times_reopened += 1
 }

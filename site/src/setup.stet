@@ -1,7 +1,7 @@
-// The choices that begin a game, and what the browser remembers between visits.
+// The choices that begin a game, and what the browser remembers besides the game: the last choices,
+// the stars and the mute setting.
 import json { Json }
 import storage
-import ./rules/afternoon { Diary }
 import ./rules/game { Side }
 import ./rules/plazas { Plaza }
 
@@ -30,34 +30,4 @@ pub fn record_win(setup: Setup) {
   })
 }
 
-// A game has its own setup, since another tab may have changed the last choices.
-pub data KeptGame { setup: Setup, diary: Diary, has_rival_tilted: Bool = false }
-KeptGame is Json
-
-const game_key = "great-cone-game"
-
-// It has its own key, so that a game that can't be read costs no stars. It's saved at every move,
-// which is too often to be told that the browser won't keep it.
-live kept = storage.slot<KeptGame?>(game_key, none, shows_notice: false)
-
-// After a failed save, the slot holds on to that game and takes no other. This is what storage had
-// then, by which a game that's been kept since can be told.
-var text_at_failure: Text? = none
-
-fn stored_text() -> Text? { Storage.get(:local, game_key) }
-
-pub fn kept_game() -> KeptGame? {
-  is_overtaken = @kept.has_failed and stored_text() != @text_at_failure
-  if is_overtaken { json.try_decode<KeptGame>(try stored_text()) } else { @kept.value }
-}
-
-pub fn keep(take game: KeptGame) {
-  @kept.set(game)
-  if @kept.has_failed { @text_at_failure = stored_text() }
-}
-
-// A page that's waiting for Back doesn't hear what's saved meanwhile.
-pub fn read_again() {
-  @memory.read_again()
-  @kept.read_again()
-}
+pub fn read_again() { @memory.read_again() }

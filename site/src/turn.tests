@@ -1,9 +1,9 @@
 import json
 import test_tabs { BoundingBox, BrowserTab, css, wait }
 import ./helpers { Screen, begin, hour_tab, let_it_drop, open_page, open_phone }
+import ./kept_game { KeptGame }
 import ./rules/afternoon { Afternoon }
 import ./rules/rivals { moves_to_come }
-import ./setup { KeptGame }
 
 with test_tabs
 
