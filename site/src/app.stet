@@ -1,5 +1,6 @@
 import icons { Icon }
 import widgets/tabs
+import ./dialogs
 import ./figures { Ledger, Tables }
 import ./help { Help }
 import ./hints { Hints }
@@ -16,28 +17,18 @@ import ./turn { Turn }
 with Onlooker = Nobody {}
 
 view Page() {
-  var is_choosing = false
-  var is_reading_help = false
-
   // The controls keep the height that they had at a press. If they shrank, as at a game's end, a
   // scrolled page would slide back and bring another button under the pointer.
   var held_height = 0.0
-
-  task close_dialogs {
-    restart on play.times_reopened
-
-    @is_choosing = false
-    @is_reading_help = false
-  }
 
   <main class="light" on.keydown={keys.press(event)}>
     <header>
       <h1>"The Great Cone Melts"</h1>
       <p>"Can half the cafe tables stay clean until sunset?"</p>
-      <button class="small" on.click={@is_choosing = true}>
+      <button class="small" on.click={dialogs.open(:new_game)}>
         <Icon name={icons.ice_cream_cone}/>"New game"
       </button>
-      <button class="small" on.click={@is_reading_help = true}>
+      <button class="small" on.click={dialogs.open(:help)}>
         <Icon name={icons.book_open}/>"How to play"
       </button>
       <button class="small" on.click={setup.toggle_sound()}>
@@ -56,7 +47,7 @@ view Page() {
     >
       <Turn/><Outlook/><Tables/><Hints/><Ledger/>
     </aside>
-    if @is_choosing { <NewGame on.close={@is_choosing = false}/> }
-    if @is_reading_help { <Help on.close={@is_reading_help = false}/> }
+    if dialogs.shown == :new_game { <NewGame on.close={dialogs.close()}/> }
+    if dialogs.shown == :help { <Help on.close={dialogs.close()}/> }
   </main>
 }

@@ -17,7 +17,7 @@ pub var cursor: Gap? = none
 pub live carried = if @gesture?.grip is some(:board(gap)) { some(gap) } else { none }
 
 task let_go_when_the_turn_ends {
-  restart on play.side_to_play, play.times_reopened
+  restart on play.side_to_play
 
   cancel()
 }

@@ -29,11 +29,7 @@ var listener = Listener()
 var stone: Spot? = none
 pub live chosen_stone = if play.side_to_play == :sweeper { @stone } else { none }
 
-task forget_the_stone {
-  restart on play.times_reopened
-
-  @stone = none
-}
+pub fn forget_stone() { @stone = none }
 
 pub fn press(event: KeyEvent) {
   // A key that's held down would run through the rounds.

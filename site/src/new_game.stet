@@ -4,6 +4,7 @@ import ./double_press
 import ./play
 import ./rules/game { Side }
 import ./rules/plazas { Plaza }
+import ./session
 import ./setup { Rival, Setup, has_won }
 
 table side_words(side: Side) -> (Str, Str) {
@@ -65,7 +66,7 @@ pub view NewGame(on.close) {
       <button
         class="primary"
         on.click={
-          play.start(@chosen)
+          session.start(@chosen)
           on.close()
         }
       >

@@ -1,6 +1,4 @@
 // The game in progress, and the steps of a round as they play out on the page.
-import browser
-import ./kept_game { KeptGame }
 import ./notice
 import ./picture/motion { Drop, fall_time }
 import ./picture/tints { show_flow, show_landing, tints_after }
@@ -15,34 +13,14 @@ import ./setup { Setup }
 import ./sound
 import ./wording
 
-data Opening { setup: Setup, afternoon: Afternoon, has_rival_tilted: Bool = false }
-
-var opening = game_to_open()
-
-// The kept game or, if there's none that can be played, a new one with the last choices.
-fn game_to_open() -> Opening {
-  if kept_game.latest() is some(kept)
-      and kept.diary.replay(kept.setup.plaza.square()) is some(resumed) {
-    return Opening {
-      setup: kept.setup,
-      afternoon: resumed,
-      has_rival_tilted: kept.has_rival_tilted,
-    }
-  }
-
-  Opening { setup: setup.latest(), afternoon: Afternoon(setup.latest().plaza.square()) }
-}
-
-pub var chosen = @opening.setup
-pub var afternoon = @opening.afternoon
+// These are stand-ins until session.stet loads a game, as the page opens.
+pub var chosen = Setup {}
+pub var afternoon = Afternoon(@chosen.plaza.square())
 pub var drop = Drop.waiting
-
-// Whatever is under way starts over when this changes, as it would at a reload.
-pub var times_reopened = 0
 
 // The page's cone has chosen its tilt, and is about to lock it. A reload doesn't let it choose
 // again.
-var has_rival_tilted = @opening.has_rival_tilted
+pub var has_rival_tilted = false
 
 pub live game = @afternoon.game
 pub live is_visiting = @afternoon.visit is not none
@@ -84,68 +62,18 @@ tested claim @can_look or not @is_visiting
 pub live can_end_turn =
   @side_to_play is not none or (@game.turn() == :sweeper and @can_look and not @is_visiting)
 
-live to_keep = KeptGame {
-  setup: @chosen,
-  diary: @afternoon.diary(),
-  has_rival_tilted: @has_rival_tilted,
-}
-
-task keep_game {
-  restart on @to_keep
-
-  kept_game.keep(@to_keep)
-}
-
-task welcome_back {
-  restart on @times_reopened
-
-  if @game.round > 0 and @game.winner() is none {
-    notice.welcome("Welcome back. It’s {wording.hour(@game.round)}.")
-  }
-}
-
-task let_the_rival_carry_on {
-  restart on @times_reopened
-
+pub fn load(chosen: Setup, take next: Afternoon, has_rival_tilted: Bool) {
+  drop_scoop.stop()
+  rival_turn.stop()
+  @chosen = chosen
+  @afternoon = next
+  @shown = copy @game.square
+  @tints = tints_after(@afternoon.played)
+  @drop = :waiting
+  @has_rival_tilted = has_rival_tilted
   is_rival_sweeping = @game.turn() == :sweeper and not @chosen.is_person(:sweeper)
   has_rival_swept = is_rival_sweeping and rival_moves().is_empty()
   if not has_rival_swept { rival_turn() }
-}
-
-// A browser may keep a page alive when it's left, and bring it back as it was for Back or Forward.
-task reopen_when_brought_back {
-  window.on_pageshow(event => {
-    if event.persisted { reopen() }
-  })
-}
-
-fn reopen() {
-  // A page that's waiting for Back doesn't hear what's saved meanwhile.
-  setup.read_again()
-  kept_game.read_again()
-  switch_to(game_to_open())
-  @times_reopened += 1
-}
-
-fn switch_to(take next: Opening) {
-  drop_scoop.stop()
-  rival_turn.stop()
-  notice.clear()
-  @chosen = next.setup
-  @shown = copy next.afternoon.game.square
-  @tints = tints_after(next.afternoon.played)
-  @drop = :waiting
-  @has_rival_tilted = next.has_rival_tilted
-  @afternoon = next.afternoon
-}
-
-pub fn start(next: Setup) {
-  switch_to(Opening { setup: next, afternoon: Afternoon(next.plaza.square()) })
-  setup.remember(next)
-
-  // This tab's game may be just as it was, while another tab's is the one that's kept.
-  keep_game.restart()
-  rival_turn()
 }
 
 pub fn aim(tilt: Tilt) {

@@ -4,6 +4,7 @@ import ./picture/cone { flavor_of }
 import ./play
 import ./rules/game { Side, leftmost_tilt, rightmost_tilt, scoop_size }
 import ./rules/grid { column_name, spot_name }
+import ./session
 import ./setup { Setup }
 import ./wording { doomed_tables, epilogue, forecast, visit_title }
 
@@ -152,9 +153,9 @@ view Ending(winner: Side) {
   </h2>
   <p class="forecast epilogue" role="status">{epilogue(play.game)}</p>
   <div class="ways" on.pointerup={double_press.note_first_half(event)}>
-    <button class="primary go" on.click={play.start(chosen)}>"Play again"</button>
+    <button class="primary go" on.click={session.start(chosen)}>"Play again"</button>
     if chosen.rival != :friend {
-      <button class="go" on.click={play.start(Setup { ..chosen, side: other_side })}>
+      <button class="go" on.click={session.start(Setup { ..chosen, side: other_side })}>
         "Swap sides"
       </button>
     }
