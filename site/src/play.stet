@@ -2,12 +2,12 @@
 import ./notice
 import ./picture/motion { Drop, fall_time }
 import ./picture/tints { show_flow, show_landing, tints_after }
+import ./rival
 import ./rules/afternoon { Afternoon }
 import ./rules/boards { Move }
 import ./rules/flow { Flow }
-import ./rules/game { Game, Tilt, leftmost_tilt, rightmost_tilt, upright }
+import ./rules/game { Game, Tilt, upright }
 import ./rules/outlook { outlook_of }
-import ./rules/rivals { best_tilts, moves_to_come }
 import ./rules/square { Square }
 import ./setup { Setup }
 import ./sound
@@ -17,10 +17,6 @@ import ./wording
 pub var chosen = Setup {}
 pub var afternoon = Afternoon(@chosen.plaza.square())
 pub var drop = Drop.waiting
-
-// The page's cone has chosen its tilt, and is about to lock it. A reload doesn't let it choose
-// again.
-pub var has_rival_tilted = false
 
 pub live game = @afternoon.game
 pub live is_visiting = @afternoon.visit is not none
@@ -54,7 +50,7 @@ pub live side_to_play = match @game.turn() {
 }
 
 // Nothing happens by itself while another hour is shown, so none is shown while something does.
-pub live can_look = @drop == :waiting and not rival_turn.running
+pub live can_look = @drop == :waiting and not rival.is_moving
 
 tested claim @can_look or not @is_visiting
 
@@ -62,19 +58,17 @@ tested claim @can_look or not @is_visiting
 pub live can_end_turn =
   @side_to_play is not none or (@game.turn() == :sweeper and @can_look and not @is_visiting)
 
-pub fn load(chosen: Setup, take next: Afternoon, has_rival_tilted: Bool) {
+pub fn load(chosen: Setup, take next: Afternoon) {
   drop_scoop.stop()
-  rival_turn.stop()
   @chosen = chosen
   @afternoon = next
   @shown = copy @game.square
   @tints = tints_after(@afternoon.played)
   @drop = :waiting
-  @has_rival_tilted = has_rival_tilted
-  is_rival_sweeping = @game.turn() == :sweeper and not @chosen.is_person(:sweeper)
-  has_rival_swept = is_rival_sweeping and rival_moves().is_empty()
-  if not has_rival_swept { rival_turn() }
 }
+
+// An Afternoon refuses whatever the rules do. Whose move it is, is for the caller to see to.
+pub fn change<E>(step: pure fn(edit Afternoon) fails E) fails E { step(edit @afternoon) }
 
 pub fn aim(tilt: Tilt) {
   if @side_to_play == :cone and tilt != @game.tilt { @afternoon.aim(tilt) }
@@ -95,7 +89,7 @@ pub fn end_turn() {
   if not @can_end_turn { return }
   if @game.turn() == :sweeper { return drop_scoop() }
   @afternoon.lock_tilt()
-  rival_turn()
+  rival.take_turn()
 }
 
 pub fn look_at(round: Int) {
@@ -111,43 +105,6 @@ pub fn play_from_here() {
   if not @chosen.is_person(:cone) { @afternoon.lock_tilt() }
   @shown = copy @game.square
   @tints = tints_after(@afternoon.played)
-}
-
-action rival_turn() {
-  restart if running
-
-  side = @game.turn() else return
-  if @chosen.is_person(side) { return }
-  await sleep(400ms)
-  if side == :cone { await tilt_as_rival() } else { await sweep_as_rival() }
-}
-
-fn tilt_as_rival() {
-  if not @has_rival_tilted { @afternoon.aim(rival_tilt()) }
-  @has_rival_tilted = true
-  await sleep(500ms)
-  @afternoon.lock_tilt()
-  @has_rival_tilted = false
-}
-
-// A sleepy cone lolls anywhere in every third round.
-fn rival_tilt() -> Tilt {
-  if @chosen.rival == :sleepy and @game.round % 3 == 1 {
-    leftmost_tilt + Random.below(rightmost_tilt - leftmost_tilt + 1)
-  } else {
-    tilts = best_tilts(@game)
-    tilts[Random.below(tilts.size)]
-  }
-}
-
-fn rival_moves() -> List<Move> { moves_to_come(@game, @chosen.rival == :sleepy) }
-
-fn sweep_as_rival() {
-  for move in rival_moves() {
-    @afternoon.move_board(move) catch _ { panic("the rival's move was refused") }
-    sound.knock()
-    await sleep(700ms)
-  }
 }
 
 // Acts out the preview's own waves, and then ends the round.
@@ -170,7 +127,7 @@ action drop_scoop() {
 fn end_round() {
   @afternoon.drop_scoop()
   @drop = :waiting
-  winner = @game.winner() else return rival_turn()
+  winner = @game.winner() else return rival.take_turn()
   sound.jingle()
   has_won = @chosen.rival != :friend and winner == @chosen.side
   if has_won and not @afternoon.has_gone_back { setup.record_win(@chosen) }

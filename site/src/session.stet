@@ -6,6 +6,7 @@ import ./kept_game { KeptGame }
 import ./keys
 import ./notice
 import ./play
+import ./rival
 import ./rules/afternoon { Afternoon }
 import ./setup { Setup }
 import ./wording { hour }
@@ -17,7 +18,7 @@ task open_with_the_page { carry_on() }
 live to_keep = KeptGame {
   setup: play.chosen,
   diary: play.afternoon.diary(),
-  has_rival_tilted: play.has_rival_tilted,
+  has_rival_tilted: rival.has_tilted,
 }
 
 task keep_game {
@@ -71,5 +72,6 @@ pub fn start(chosen: Setup) {
 // Every game comes into play here, which ends all that was under way in the one before it.
 fn switch_to(chosen: Setup, take next: Afternoon, has_rival_tilted: Bool = false) {
   notice.clear()
-  play.load(chosen, next, has_rival_tilted)
+  play.load(chosen, next)
+  rival.resume(has_rival_tilted)
 }
