@@ -1,6 +1,7 @@
 import icons { Icon }
 import widgets/tabs
 import ./dialogs
+import ./drop
 import ./figures { Ledger, Tables }
 import ./help { Help }
 import ./hints { Hints }
@@ -41,7 +42,7 @@ view Page() {
     </header>
     <div class="afternoon"><tabs.Panel id="hours"><Stage/></tabs.Panel><Hours/></div>
     <aside
-      class.unanchored={play.drop != :waiting or play.game.winner() is not none}
+      class.unanchored={drop.phase != :waiting or play.game.winner() is not none}
       style.min-height="{@held_height}px"
       on.pointerdown={@held_height = event.height}
     >

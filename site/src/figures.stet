@@ -6,12 +6,12 @@ import ./rules/square { clean_count, table_number }
 import ./wording { hour }
 
 pub view Tables() {
-  square = play.seen.square
+  square = play.game_in_view.square
 
   <section class="tables">
     <h2>
       "{clean_count(square).with_noun("table", "tables")} clean "
-      <small>"the sweeper needs {play.seen.tables_needed()}"</small>
+      <small>"the sweeper needs {play.game_in_view.tables_needed()}"</small>
     </h2>
     <ol>
       for spot, stone in square key spot {
@@ -41,9 +41,11 @@ pub view Tables() {
 }
 
 pub view Ledger() {
+  game = play.game_in_view
+
   <dl class="ledger" aria-label="Units of cream">
-    <div><dt>"dropped"</dt><dd>"{dropped_before(play.seen.round)}"</dd></div>
-    <div><dt>"on the square"</dt><dd>"{play.seen.on_square()}"</dd></div>
-    <div><dt>"down the drains"</dt><dd>"{play.seen.drained}"</dd></div>
+    <div><dt>"dropped"</dt><dd>"{dropped_before(game.round)}"</dd></div>
+    <div><dt>"on the square"</dt><dd>"{game.on_square()}"</dd></div>
+    <div><dt>"down the drains"</dt><dd>"{game.drained}"</dd></div>
   </dl>
 }

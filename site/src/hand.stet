@@ -1,6 +1,7 @@
 // Turns what the pointer does on the picture into tilts and moves. A board only moves when the
 // pointer is let go, so a gesture that's interrupted changes nothing.
 import ./double_press
+import ./person
 import ./picture/layout { Point, gap_near, picture_width, tilt_near }
 import ./play
 import ./rules/boards { Move }
@@ -17,7 +18,7 @@ pub var cursor: Gap? = none
 pub live carried = if @gesture?.grip is some(:board(gap)) { some(gap) } else { none }
 
 task let_go_when_the_turn_ends {
-  restart on play.side_to_play
+  restart on person.side_to_play
 
   cancel()
 }
@@ -33,7 +34,7 @@ fn gap_under(event: PointerEvent) -> Gap? {
 
 pub fn press(event: PointerEvent) {
   if event.button != 0 or @gesture is not none or double_press.is_second_half(event) { return }
-  side = play.side_to_play else return
+  side = person.side_to_play else return
   grip: Grip = match gap_under(event) {
     _ if side == :cone => :cone
     some(gap) if play.game.boards.standing.has(gap) => :board(gap)
@@ -46,8 +47,8 @@ pub fn press(event: PointerEvent) {
 
 pub fn slide(event: PointerEvent) {
   if @gesture is some(held) and held.pointer != event.id { return }
-  if @gesture?.grip == :cone { play.aim(tilt_near(point_of(event))) }
-  if play.side_to_play == :sweeper { @cursor = gap_under(event) }
+  if @gesture?.grip == :cone { person.aim(tilt_near(point_of(event))) }
+  if person.side_to_play == :sweeper { @cursor = gap_under(event) }
 }
 
 pub fn release(event: PointerEvent) {
@@ -56,8 +57,9 @@ pub fn release(event: PointerEvent) {
   slide(event)
   match held.grip {
     // A board that's let go where it stood was clicked, which sends it back to the cart.
-    :board(from) => play.move_board(Move { from, to: if @cursor == from { none } else { @cursor } })
-    :new_board if @cursor is not none => play.move_board(Move { to: @cursor })
+    :board(from) =>
+      person.move_board(Move { from, to: if @cursor == from { none } else { @cursor } })
+    :new_board if @cursor is not none => person.move_board(Move { to: @cursor })
     else => {}
   }
 

@@ -1,4 +1,5 @@
 // The list of the narrowest places, and which of them is marked on the square.
+import ./person
 import ./play
 import ./rules/advice { Suggestion, suggestions }
 import ./rules/grid { Spot }
@@ -17,7 +18,12 @@ var picked = List<Spot>()
 var is_marking = true
 
 live current = @listed.first_where(it => it.line.tables == @picked) else @listed.first()
-pub live marked = if @is_marking and play.side_to_play is not none { @current?.line } else { none }
+
+pub live marked = if @is_marking and person.side_to_play is not none {
+  @current?.line
+} else {
+  none
+}
 
 pub view Hints() {
   if play.game.winner() is not none or play.is_visiting { return }
@@ -49,10 +55,10 @@ view Hint(suggestion: Suggestion) {
       <span class="sr-only">{line.gaps.map(gap => gap.name()).join(", ")}</span>
       <small>{line_weakness(play.game, suggestion)}</small>
     </button>
-    if play.side_to_play == :sweeper {
+    if person.side_to_play == :sweeper {
       <Build line={line}/>
-    } else if play.side_to_play == :cone and suggestion.siege is some(siege) {
-      <button class="small" on.click={play.aim(siege.tilt)}>"Aim"</button>
+    } else if person.side_to_play == :cone and suggestion.siege is some(siege) {
+      <button class="small" on.click={person.aim(siege.tilt)}>"Aim"</button>
     }
   </li>
 }
@@ -65,7 +71,7 @@ view Build(line: Line) {
   <button
     class="small"
     disabled={@moves.is_empty()}
-    on.click={for move in copy @moves { play.move_board(move) }}
+    on.click={for move in copy @moves { person.move_board(move) }}
   >
     if @missing == 0 {
       "Built"

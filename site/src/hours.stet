@@ -1,5 +1,6 @@
 // The row of scoops, in which another hour is chosen.
 import widgets/tabs
+import ./person
 import ./picture/cone { flavor_of }
 import ./play
 import ./rules/game { round_count, scoop_size }
@@ -11,7 +12,7 @@ pub view Hours() {
   round = play.game.round
 
   // The end of a game is none of the row's hours, even if it came before sunset.
-  selected = if play.seen.winner() is none { play.seen.round } else { round_count }
+  selected = if play.game_in_view.winner() is none { play.game_in_view.round } else { round_count }
 
   // The arrow keys choose an hour while the focus is here, so Escape hands them back to the game.
   <section class="day" on.keydown.escape={Window.focus("turn")}>
@@ -28,8 +29,8 @@ pub view Hours() {
       aria-label="Hours"
       items={rounds}
       selected={selected}
-      disabled={rounds.filter(scoop => not play.can_look or scoop >= play.outlook.end.round)}
-      on.select={play.look_at(value)}
+      disabled={rounds.filter(scoop => not person.can_look or scoop >= play.outlook.end.round)}
+      on.select={person.look_at(value)}
     >
       view label(scoop) {
         <b class.past={scoop < round} style.background-color={flavor_of(scoop).css}>

@@ -1,5 +1,6 @@
 // Playing by keyboard. The arrows pick a stone, and W, A, S and D are its four sides.
 import widgets/shortcuts { Command, Listener }
+import ./person
 import ./play
 import ./rules/boards { Move }
 import ./rules/game { Tilt, upright }
@@ -27,7 +28,7 @@ var listener = Listener()
 
 // This is none until a key is used, so that people with a pointer never see it.
 var stone: Spot? = none
-pub live chosen_stone = if play.side_to_play == :sweeper { @stone } else { none }
+pub live chosen_stone = if person.side_to_play == :sweeper { @stone } else { none }
 
 pub fn forget_stone() { @stone = none }
 
@@ -39,24 +40,24 @@ pub fn press(event: KeyEvent) {
     :step(direction) => step(direction)
     _ if event.repeat => {}
     :toggle_board(side) => toggle_board(side)
-    :end_turn => play.end_turn()
-    :take_back => play.take_back()
-    :back_to_now => play.back_to_now()
+    :end_turn => person.end_turn()
+    :take_back => person.take_back()
+    :back_to_now => person.back_to_now()
   }
 }
 
 fn step(direction: Direction) {
-  if play.side_to_play == :sweeper {
+  if person.side_to_play == :sweeper {
     @stone = if @stone is some(from) { neighbor(from, direction) else from } else { first_stone }
   } else if neighbor(play.game.tilt, direction) is some(spot) and Tilt.of(spot) is some(tilt) {
-    play.aim(tilt)
+    person.aim(tilt)
   }
 }
 
 fn toggle_board(side: Direction) {
   spot = @chosen_stone else return
   gap = gap_between(spot, neighbor(spot, side) else return)
-  play.move_board(
+  person.move_board(
     if play.game.boards.standing.has(gap) { Move { from: gap } } else { Move { to: gap } }
   )
 }

@@ -1,4 +1,5 @@
 // The card that says how the game would end, and names the sharpest tilt.
+import ./person
 import ./play
 import ./rules/grid { column_name }
 import ./rules/outlook { sharpest_pour }
@@ -27,8 +28,8 @@ view Sharpest() {
   live sharpest = sharpest_pour(play.position)
 
   <span>"The sharpest tilt is {column_name(@sharpest.tilt)}, which {pour_ending(@sharpest)}."</span>
-  if play.side_to_play == :cone {
-    <button class="small" on.click={play.aim(@sharpest.tilt)}>
+  if person.side_to_play == :cone {
+    <button class="small" on.click={person.aim(@sharpest.tilt)}>
       "Aim at {column_name(@sharpest.tilt)}"
     </button>
   }

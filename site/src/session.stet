@@ -1,6 +1,7 @@
 // Puts a game in play, whether it's the kept one or a new one, and keeps it as it changes.
 import browser
 import ./dialogs
+import ./drop
 import ./hand
 import ./kept_game { KeptGame }
 import ./keys
@@ -73,5 +74,6 @@ pub fn start(chosen: Setup) {
 fn switch_to(chosen: Setup, take next: Afternoon, has_rival_tilted: Bool = false) {
   notice.clear()
   play.load(chosen, next)
+  drop.reset()
   rival.resume(has_rival_tilted)
 }

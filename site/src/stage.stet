@@ -1,5 +1,6 @@
 // The canvas, and the loop that paints it.
 import browser
+import ./drop
 import ./picture/layout { picture_height, picture_width }
 import ./picture/pen { Pen, end_frame }
 import ./picture/scene { draw_scene }
@@ -15,21 +16,21 @@ import ./play
 live caption = play.afternoon.visit.map(visit => visit_title(visit, play.game))
 
 live scene = Scene {
-  game: play.seen,
-  square: if play.is_visiting { play.seen.square } else { play.shown },
+  game: play.game_in_view,
+  square: if play.is_visiting { play.game_in_view.square } else { drop.drawn_square },
   tints: if play.is_visiting {
-    tints_after(play.afternoon.hours()[..play.seen.round])
+    tints_after(play.afternoon.hours()[..play.game_in_view.round])
   } else {
-    play.tints
+    drop.tints
   },
   caption: @caption,
-  is_foreseen: play.seen.round > play.game.round,
-  drop: play.drop,
+  is_foreseen: play.game_in_view.round > play.game.round,
+  drop: drop.phase,
   marked: hints.marked,
   chosen_stone: keys.chosen_stone,
   cursor: hand.cursor,
   carried: hand.carried,
-  preview: if play.drop == :waiting { play.preview } else { none },
+  preview: if drop.phase == :waiting { play.preview } else { none },
 }
 
 pub view Stage() {
@@ -47,7 +48,7 @@ pub view Stage() {
     <p class="sr-only" role="status">
       if keys.chosen_stone is some(spot) { {describe_stone(play.game, spot)} }
     </p>
-    if play.seen.winner() is some(winner) {
+    if play.game_in_view.winner() is some(winner) {
       <p class="banner {winner.name}">
         if winner == :sweeper { "The sweeper saves the day" } else { "The cone takes the square" }
       </p>

@@ -1,5 +1,7 @@
 // The card that says whose turn it is and what the scoop will do, or else how the game ended.
 import ./double_press
+import ./drop
+import ./person
 import ./picture/cone { flavor_of }
 import ./play
 import ./rules/game { Side, leftmost_tilt, rightmost_tilt, scoop_size }
@@ -21,15 +23,15 @@ pub view Turn() {
 }
 
 fn prompt() -> (Str, Str) {
-  if play.drop != :waiting {
+  if drop.phase != :waiting {
     return ("Look out below!", "The cream settles, and the drains swallow.")
   }
 
-  match (play.side_to_play, play.game.turn()) {
+  match (person.side_to_play, play.game.turn()) {
     (some(:cone), _) => ("Cone, pick your spot", "Drag across the picture to tilt.")
     (some(:sweeper), _) => ("Sweeper, to your boards", "Click between stones to stand or lift one.")
     (_, some(:cone)) => ("The cone is tilting…", "You’ll see the spill before it happens.")
-    _ if play.can_end_turn => ("The sweeper is ready", "This is just how your scoop will settle.")
+    _ if person.can_end_turn => ("The sweeper is ready", "This is just how your scoop will settle.")
     else => ("The sweeper is running…", "Watch where the boards go.")
   }
 }
@@ -39,28 +41,29 @@ view Round() {
 
   <hgroup><h2 aria-live="polite">{title}</h2><p>{hint}</p></hgroup>
   <Forecast/>
-  if play.side_to_play == :cone { <TiltSlider/> } else { <Cart/> }
+  if person.side_to_play == :cone { <TiltSlider/> } else { <Cart/> }
 
   // The second click of a pair would end the next turn too.
   <button
     class="primary go"
-    aria-disabled={not play.can_end_turn}
-    on.click={if event.click_count < 2 { play.end_turn() }}
+    aria-disabled={not person.can_end_turn}
+    on.click={if event.click_count < 2 { person.end_turn() }}
   >
-    if play.side_to_play == :cone { "Lock the tilt" } else { "Let it drop" }
+    if person.side_to_play == :cone { "Lock the tilt" } else { "Let it drop" }
   </button>
 }
 
 view Visit() {
-  is_past = play.seen.round < play.game.round
+  visit = play.game_in_view
+  is_past = visit.round < play.game.round
 
   <hgroup>
-    <h2 aria-live="polite">{visit_title(play.seen, play.game)}</h2>
+    <h2 aria-live="polite">{visit_title(visit, play.game)}</h2>
     <p>
       if is_past {
         "As it was, just before the scoop dropped."
       } else {
-        "If the cone keeps to {column_name(play.seen.tilt)}, and no board moves."
+        "If the cone keeps to {column_name(visit.tilt)}, and no board moves."
       }
     </p>
   </hgroup>
@@ -71,9 +74,9 @@ view Visit() {
     }
   </p>
   <div class="ways">
-    <button class="primary go" on.click={play.back_to_now()}>"Back to now"</button>
+    <button class="primary go" on.click={person.back_to_now()}>"Back to now"</button>
     if is_past {
-      <button class="go" aria-describedby="cost" on.click={play.play_from_here()}>
+      <button class="go" aria-describedby="cost" on.click={person.play_from_here()}>
         "Play from here"
       </button>
     }
@@ -100,25 +103,25 @@ view TiltSlider() {
     min={leftmost_tilt}
     max={rightmost_tilt}
     value={play.game.tilt}
-    on.input={if not ignore_input.running { play.aim(value) }}
+    on.input={if not ignore_input.running { person.aim(value) }}
     on.pointerdown={
       @tilt_before = play.game.tilt
       if double_press.is_second_half(event) { ignore_input() }
     }
     on.mousedown={if double_press.is_second_half(event) { ignore_input() }}
-    on.pointercancel={play.aim(@tilt_before)}
+    on.pointercancel={person.aim(@tilt_before)}
   />
 }
 
 view Cart() {
   boards = play.game.boards
   moves = boards.moves_left().with_noun("move", "moves")
-  has_moved = play.side_to_play == :sweeper and boards.standing != boards.at_start
+  has_moved = person.side_to_play == :sweeper and boards.standing != boards.at_start
 
   <p class="controls cart">
     <span>"{moves} left · {boards.in_cart().with_noun("board", "boards")} in the cart"</span>
     if play.chosen.is_person(:sweeper) {
-      <button class="small" disabled={not has_moved} on.click={play.take_back()}>
+      <button class="small" disabled={not has_moved} on.click={person.take_back()}>
         "Take back"
       </button>
     }
@@ -127,12 +130,14 @@ view Cart() {
 
 view Forecast() {
   outcome = play.preview else return
-  round = play.seen.round
-  spoils = not doomed_tables(play.seen.square, outcome).is_empty()
+  game = play.game_in_view
+  spoils = not doomed_tables(game.square, outcome).is_empty()
 
   <p class="forecast" class.spoils={spoils} role="status">
-    <b>"{scoop_size(round)} units of {flavor_of(round).name} on {spot_name(play.seen.tilt)}"</b>
-    <span>{forecast(play.seen, outcome)}</span>
+    <b>
+      "{scoop_size(game.round)} units of {flavor_of(game.round).name} on {spot_name(game.tilt)}"
+    </b>
+    <span>{forecast(game, outcome)}</span>
   </p>
 }
 
