@@ -2,9 +2,9 @@
 import ./person
 import ./play
 import ./rules/advice { Suggestion, suggestions }
+import ./rules/build { moves_to_build }
 import ./rules/grid { Spot }
 import ./rules/line { Line }
-import ./rules/rivals { moves_to_build }
 import ./wording { line_name, line_weakness }
 
 live listed = if play.position.winner() is none {

@@ -1,6 +1,6 @@
 import ./rules/advice { suggestions }
+import ./rules/build { moves_to_build }
 import ./rules/helpers { sweeper_to_move }
-import ./rules/rivals { moves_to_build }
 
 test "if this scoop gets behind a line after Build is pressed, its hint has said so" (seed: u32) {
   set_time_limit(120s)

@@ -1,10 +1,10 @@
 // The lines that the page suggests: for the sweeper to wall off, and for the cone to overwhelm.
 import ./boards { board_count, moves_per_round }
+import ./build { make_tried_moves, moves_to_build, spare_boards }
 import ./game { Game, Tilt, leftmost_tilt, rightmost_tilt, round_count, scoop_size }
 import ./grid { Gap }
 import ./line { Line, need_boards }
 import ./narrows { survey }
-import ./rivals { moves_to_build, spare_boards }
 import ./spill { pour }
 import ./square { Square }
 
@@ -71,10 +71,7 @@ fn candidates(game: Game, preferred: [Gap]) -> List<Line> {
 fn is_outrun(game: Game, line: Line) -> Bool {
   if game.turn() != :sweeper { return false }
   var built = copy game
-  for move in moves_to_build(game, line) {
-    built.move_board(move) catch _ { panic("a tried move was refused") }
-  }
-
+  make_tried_moves(edit built, moves_to_build(game, line))
   if line.missing(built.boards.standing).is_empty() { return false }
   outcome = built.preview()
   line.gaps.any(gap => outcome.crosses(gap))
@@ -112,6 +109,8 @@ fn outdoes(line: Line, other: Line) -> Bool {
     and other.tables.all(spot => line.tables.has(spot))
 }
 
+// This doesn't use `steady_pour`, which plays a real game. A whole line may be more boards than a
+// Game would accept in one round, and its hour is wanted even if the cone has won by then.
 fn quickest_siege(game: Game, line: Line, plans: [Plan]) -> Siege? {
   var quickest: Siege? = none
   for plan in plans {

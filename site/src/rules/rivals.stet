@@ -1,18 +1,26 @@
 // How the page plays each side. Both look only a few scoops ahead, so a plan can beat them.
 import ./boards { Move }
+import ./build { fill, make_tried_moves, spare_boards }
 import ./game { Game, Tilt, leftmost_tilt, rightmost_tilt, round_count, scoop_size }
 import ./grid { Gap }
-import ./line { Line }
 import ./narrows { survey }
+import ./score { sweeper_score }
 import ./spill { pour }
 import ./square { Square, clean_count }
 
+// Cream can take a few rounds to reach a table, and until it does, every tilt looks alike. Half the
+// afternoon is enough to tell them apart, and still leaves the cone short-sighted.
+const cone_foresight = 4
+
 // The tilts that spoil the most tables soonest, if the cone keeps to one and no board moves.
+//
+// This doesn't use `steady_pour`, which runs until the game ends. Every tilt's tables have to be
+// added up over the same few rounds, even if it wins before the last of them.
 pub fn best_tilts(game: Game) -> List<Tilt> {
   var best = List<Tilt>(), fewest = Int.max_value()
   for tilt in leftmost_tilt..=rightmost_tilt {
     var square: Square = copy game.square, clean = 0
-    for round in game.round..min(game.round + 4, round_count) {
+    for round in game.round..min(game.round + cone_foresight, round_count) {
       square = pour(square, game.boards.standing, tilt, scoop_size(round)).after
       clean += clean_count(square)
     }
@@ -20,64 +28,6 @@ pub fn best_tilts(game: Game) -> List<Tilt> {
     if clean < fewest { best.clear() }
     fewest = min(fewest, clean)
     if clean == fewest { best.push(tilt) }
-  }
-
-  best
-}
-
-// How well the sweeper stands after this scoop, and after two more from the left, middle or right.
-fn outlook(game: Game, boards: [Gap]) -> Int {
-  after = pour(game.square, boards, game.tilt, scoop_size(game.round)).after
-  var to_come = 0
-  for round in game.round + 1..min(game.round + 3, round_count) { to_come += scoop_size(round) }
-  later = [2, 5, 8].sum(tilt => clean_count(pour(after, boards, tilt, to_come).after))
-  3 * clean_count(after) + later
-}
-
-// The boards that stand, starting with the one that would be missed least.
-pub fn spare_boards(game: Game) -> List<Gap> {
-  standing = game.boards.standing
-  losses = standing.map(board => (-outlook(game, standing.filter(other => other != board)), board))
-  losses.sorted_by(loss => loss.0).map(loss => loss.1)
-}
-
-// Boards as many of these gaps as the round allows, from the cart first and then from the spares.
-fn fill(edit game: Game, gaps: [Gap], spares: [Gap]) -> List<Move> {
-  var moves = List<Move>()
-  for gap in gaps {
-    spare = spares.first_where(board => game.boards.standing.has(board) and not gaps.has(board))
-    move = Move { from: if game.boards.in_cart() > 0 { none } else { spare }, to: gap }
-    game.move_board(move) catch _ { continue }
-    moves.push(move)
-  }
-
-  moves
-}
-
-// How many of a line's tables this scoop spoils, and how many units it sends across the line.
-fn harm_to(line: Line, game: Game) -> (Int, Int) {
-  outcome = game.preview()
-  crossings = outcome.waves.sum(flows => flows.count(flow => line.gaps.has(flow.gap())))
-  (line.tables.count(spot => outcome.after[spot].cream > 0), crossings)
-}
-
-// The round's two moves may not finish a line, so they go where this scoop then harms it least.
-pub fn moves_to_build(game: Game, line: Line) -> List<Move> {
-  missing = line.missing(game.boards.standing)
-
-  // The spares are slow to work out, and only matter once the cart is empty.
-  spares = if missing.size > game.boards.in_cart() { spare_boards(game) } else { List<Gap>() }
-  var best = List<Move>(), least_harm = (Int.max_value(), 0)
-  for i, first in missing {
-    for second in missing[i..] {
-      var trial = copy game
-      moves = fill(edit trial, [first, second] + copy line.gaps, spares)
-      harm = harm_to(line, trial)
-      if harm < least_harm {
-        best = moves
-        least_harm = harm
-      }
-    }
   }
 
   best
@@ -100,15 +50,15 @@ fn ideas(game: Game) -> List<List<Gap>> {
 // The moves for the one idea that helps most. There are none if nothing helps.
 fn best_idea(game: Game) -> List<Move> {
   spares = spare_boards(game)
-  var best = List<Move>(), best_outlook = outlook(game, game.boards.standing)
+  var best = List<Move>(), best_score = sweeper_score(game, game.boards.standing)
   for gaps in ideas(game) {
     var trial = copy game
     moves = fill(edit trial, gaps, spares)
     if moves.is_empty() { continue }
-    score = outlook(trial, trial.boards.standing)
-    if (score, -moves.size) > (best_outlook, -best.size) {
+    score = sweeper_score(trial, trial.boards.standing)
+    if (score, -moves.size) > (best_score, -best.size) {
       best = moves
-      best_outlook = score
+      best_score = score
     }
   }
 
@@ -120,10 +70,7 @@ pub fn sweeper_moves(game: Game) -> List<Move> {
   while trial.boards.moves_left() > 0 {
     next = best_idea(trial)
     if next.is_empty() { break }
-    for move in next {
-      trial.move_board(move) catch _ { panic("a tried move was refused") }
-    }
-
+    make_tried_moves(edit trial, next)
     moves.append(next)
   }
 
@@ -138,7 +85,7 @@ pub fn moves_to_come(game: Game, is_sleepy: Bool) -> List<Move> {
   var plan = sweeper_moves(trial)
   if is_sleepy { plan.truncate(1) }
   while trial.boards != game.boards and not plan.is_empty() {
-    trial.move_board(plan.remove(0)) catch _ { panic("a planned move was refused") }
+    make_tried_moves(edit trial, [plan.remove(0)])
   }
 
   plan
