@@ -39,10 +39,6 @@ h1 + p { width: 100%; margin: -0.3rem 0 0.1rem }
 
 aside { display: flex; flex-direction: column; align-self: start; gap: 0.8rem }
 
-/* As the last scoop ends a game, the browser would scroll to keep the lower cards in place. That
-   could bring Play again to where Let it drop was. */
-.unanchored { overflow-anchor: none }
-
 @media (width < 56rem) {
   main { grid-template-columns: minmax(0, 40rem); padding: 0.5rem }
   main > header, .afternoon { grid-area: auto }

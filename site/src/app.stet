@@ -13,15 +13,12 @@ import ./picture/pen { Nobody, Onlooker }
 import ./play
 import ./setup
 import ./stage { Stage }
+import ./stray_press
 import ./turn { Turn }
 
 with Onlooker = Nobody {}
 
 view Page() {
-  // The controls keep the height that they had at a press. If they shrank, as at a game's end, a
-  // scrolled page would slide back and bring another button under the pointer.
-  var held_height = 0.0
-
   <main class="light" on.keydown={keys.press(event)}>
     <header>
       <h1>"The Great Cone Melts"</h1>
@@ -41,13 +38,11 @@ view Page() {
       </button>
     </header>
     <div class="afternoon"><tabs.Panel id="hours"><Stage/></tabs.Panel><Hours/></div>
-    <aside
-      class.unanchored={drop.phase != :waiting or play.game.winner() is not none}
-      style.min-height="{@held_height}px"
-      on.pointerdown={@held_height = event.height}
+    <stray_press.SteadyColumn
+      may_be_ending={drop.phase != :waiting or play.game.winner() is not none}
     >
       <Turn/><Outlook/><Tables/><Hints/><Ledger/>
-    </aside>
+    </stray_press.SteadyColumn>
     if dialogs.shown == :new_game { <NewGame on.close={dialogs.close()}/> }
     if dialogs.shown == :help { <Help on.close={dialogs.close()}/> }
   </main>

@@ -1,11 +1,11 @@
 // Turns what the pointer does on the picture into tilts and moves. A board only moves when the
 // pointer is let go, so a gesture that's interrupted changes nothing.
-import ./double_press
 import ./person
 import ./picture/layout { Point, gap_near, picture_width, tilt_near }
 import ./play
 import ./rules/boards { Move }
 import ./rules/grid { Gap }
+import ./stray_press
 
 type Grip = cone | board(Gap) | new_board
 type Gesture { pointer: Int, grip: Grip }
@@ -33,7 +33,7 @@ fn gap_under(event: PointerEvent) -> Gap? {
 }
 
 pub fn press(event: PointerEvent) {
-  if event.button != 0 or @gesture is not none or double_press.is_second_half(event) { return }
+  if event.button != 0 or @gesture is not none or stray_press.is_second_half(event) { return }
   side = person.side_to_play else return
   grip: Grip = match gap_under(event) {
     _ if side == :cone => :cone

@@ -1,20 +1,14 @@
 // The rules, as a player needs them.
-import widgets/dialog
 import widgets/shortcuts
-import ./double_press
 import ./keys
 import ./rules/boards { board_count, moves_per_round }
 import ./rules/flow { board_height }
 import ./rules/game { round_count }
 import ./rules/spill { drain_thirst }
+import ./stray_press
 
 pub view Help(on.close) {
-  <dialog.Dialog
-    class="help"
-    aria-label="How to play"
-    on.close={on.close()}
-    on.pointerup={double_press.note_first_half(event)}
-  >
+  <stray_press.Dialog class="help" aria-label="How to play" on.close={on.close()}>
     <h2 tabindex="-1" autofocus>"How to play"</h2>
     <p>
       "{round_count} scoops drop before sunset. The sweeper wins by keeping half the cafe tables "
@@ -80,5 +74,5 @@ pub view Help(on.close) {
     </p>
     <details><summary>"Keys"</summary><shortcuts.Sheet commands={keys.commands}/></details>
     <footer><button class="primary" on.click={on.close()}>"Back to the square"</button></footer>
-  </dialog.Dialog>
+  </stray_press.Dialog>
 }

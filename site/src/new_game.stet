@@ -1,11 +1,10 @@
 // The dialog in which a game is chosen. Nothing changes until Start is pressed.
-import widgets/dialog
-import ./double_press
 import ./play
 import ./rules/game { Side }
 import ./rules/plazas { Plaza }
 import ./session
 import ./setup { Rival, Setup, has_won }
+import ./stray_press
 
 table side_words(side: Side) -> (Str, Str) {
   :sweeper => ("The sweeper", "Save half the tables")
@@ -21,11 +20,7 @@ table rival_words(rival: Rival) -> (Str, Str) {
 pub view NewGame(on.close) {
   var chosen = play.chosen
 
-  <dialog.Dialog
-    aria-label="New game"
-    on.close={on.close()}
-    on.pointerup={double_press.note_first_half(event)}
-  >
+  <stray_press.Dialog aria-label="New game" on.close={on.close()}>
     <h2>"A new afternoon"</h2>
     <div class="choices" role="group" aria-label="Square">
       for plaza in Plaza.all {
@@ -73,7 +68,7 @@ pub view NewGame(on.close) {
         "Start"
       </button>
     </footer>
-  </dialog.Dialog>
+  </stray_press.Dialog>
 }
 
 view Choice(words: (Str, Str), ...button) {

@@ -6,7 +6,9 @@ p { margin: 0 }
 .forecast { display: grid; align-content: center; min-height: 4.6rem; padding: 0.3rem 0.7rem; border-radius: 10px; background: #e6f6f0 }
 .controls { width: 100%; height: 2rem; margin: 0 }
 
+/* The ending has to stay short. See accident 4 in stray_press.stet. */
 .epilogue { min-height: 0 }
+
 .spoils { background: #ffe6e6; color: #8f1515 }
 .cart { display: flex; align-items: center; justify-content: space-between; line-height: 1.1 }
 .go { min-height: 2.6rem; font-size: 1rem; font-weight: 700 }

@@ -1,5 +1,4 @@
 // The card that says whose turn it is and what the scoop will do, or else how the game ended.
-import ./double_press
 import ./drop
 import ./person
 import ./picture/cone { flavor_of }
@@ -8,6 +7,7 @@ import ./rules/game { Side, leftmost_tilt, rightmost_tilt, scoop_size }
 import ./rules/grid { column_name, spot_name }
 import ./session
 import ./setup { Setup }
+import ./stray_press
 import ./wording { doomed_tables, epilogue, forecast, visit_title }
 
 pub view Turn() {
@@ -42,12 +42,10 @@ view Round() {
   <hgroup><h2 aria-live="polite">{title}</h2><p>{hint}</p></hgroup>
   <Forecast/>
   if person.side_to_play == :cone { <TiltSlider/> } else { <Cart/> }
-
-  // The second click of a pair would end the next turn too.
   <button
     class="primary go"
     aria-disabled={not person.can_end_turn}
-    on.click={if event.click_count < 2 { person.end_turn() }}
+    on.click={if not stray_press.is_repeat_click(event) { person.end_turn() }}
   >
     if person.side_to_play == :cone { "Lock the tilt" } else { "Let it drop" }
   </button>
@@ -83,33 +81,15 @@ view Visit() {
   </div>
 }
 
-// A finger moves the slider as soon as it lands. If it goes on to scroll the page, that's undone.
-// A tap that just misses moves it too, and then only a mousedown comes here.
 view TiltSlider() {
-  var tilt_before = play.game.tilt
-
-  // Preventing a touch's default isn't enough, since a busy browser doesn't wait to be told.
-  action ignore_input() {
-    restart if running
-
-    await sleep(500ms)
-  }
-
-  <input
+  <stray_press.Slider
     class="controls"
-    type="range"
     aria-label="Tilt"
     aria-valuetext={spot_name(play.game.tilt)}
     min={leftmost_tilt}
     max={rightmost_tilt}
-    value={play.game.tilt}
-    on.input={if not ignore_input.running { person.aim(value) }}
-    on.pointerdown={
-      @tilt_before = play.game.tilt
-      if double_press.is_second_half(event) { ignore_input() }
-    }
-    on.mousedown={if double_press.is_second_half(event) { ignore_input() }}
-    on.pointercancel={person.aim(@tilt_before)}
+    tilt={play.game.tilt}
+    on.tilt={person.aim(value)}
   />
 }
 
@@ -141,7 +121,7 @@ view Forecast() {
   </p>
 }
 
-// This is short enough to end above where Let it drop was, so one click too many wipes no game.
+// This has to end above where Let it drop was. See accident 4 in stray_press.stet.
 view Ending(winner: Side) {
   chosen = play.chosen
   other_side: Side = if chosen.side == :cone { :sweeper } else { :cone }
@@ -157,12 +137,12 @@ view Ending(winner: Side) {
     }
   </h2>
   <p class="forecast epilogue" role="status">{epilogue(play.game)}</p>
-  <div class="ways" on.pointerup={double_press.note_first_half(event)}>
+  <stray_press.VanishingRow class="ways">
     <button class="primary go" on.click={session.start(chosen)}>"Play again"</button>
     if chosen.rival != :friend {
       <button class="go" on.click={session.start(Setup { ..chosen, side: other_side })}>
         "Swap sides"
       </button>
     }
-  </div>
+  </stray_press.VanishingRow>
 }

@@ -1,5 +1,6 @@
-// How good a set of boards is for the sweeper. The page's sweeper picks its moves by this, and Build
-// its spare boards. It's worked out for every board and every idea, so it's only a quick guess.
+// How good a set of boards is for the sweeper. The page's sweeper picks its moves by this, and
+// Build its spare boards. It's worked out for every board and every idea, so it's only a quick
+// guess.
 import ./game { Game, Tilt, round_count, scoop_size }
 import ./grid { Gap }
 import ./spill { pour }
