@@ -7,7 +7,6 @@ import ./rules/flow { Flow }
 import ./rules/square { Square }
 import ./setup
 import ./sound
-import ./wording
 
 pub var phase = Drop.waiting
 
@@ -34,7 +33,7 @@ pub action begin() {
   @phase = :falling
   await sleep(fall_time)
   await show_spreading(outcome.waves)
-  if not wording.doomed_tables(play.game.square, outcome).is_empty() { sound.groan() }
+  if not outcome.doomed_tables(play.game.square).is_empty() { sound.groan() }
   await sleep(200ms)
   @phase = :draining
   @drawn_square = outcome.after

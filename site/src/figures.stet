@@ -1,12 +1,13 @@
 // The figures beside the picture: the tables and the ledger of cream.
 import ./play
 import ./rules/game { dropped_before }
-import ./rules/grid { spot_name }
+import ./rules/grid { Spot, spot_name }
 import ./rules/square { clean_count, table_number }
 import ./wording { hour }
 
 pub view Tables() {
   square = play.game_in_view.square
+  doomed = play.preview?.doomed_tables(square) else List<Spot>()
 
   <section class="tables">
     <h2>
@@ -16,10 +17,9 @@ pub view Tables() {
     <ol>
       for spot, stone in square key spot {
         if not stone.is_table() { continue }
-        is_doomed = play.preview is some(outcome) and outcome.after[spot].cream > 0
         state: Literal = if stone.cream > 0 {
           "spoiled"
-        } else if is_doomed {
+        } else if doomed.has(Spot(spot)) {
           "threatened"
         } else {
           "clean"

@@ -8,7 +8,7 @@ import ./rules/grid { column_name, spot_name }
 import ./session
 import ./setup { Setup }
 import ./stray_press
-import ./wording { doomed_tables, epilogue, forecast, visit_title }
+import ./wording { epilogue, forecast, visit_title }
 
 pub view Turn() {
   <section id="turn" class="turn" tabindex="-1">
@@ -111,7 +111,7 @@ view Cart() {
 view Forecast() {
   outcome = play.preview else return
   game = play.game_in_view
-  spoils = not doomed_tables(game.square, outcome).is_empty()
+  spoils = not outcome.doomed_tables(game.square).is_empty()
 
   <p class="forecast" class.spoils={spoils} role="status">
     <b>

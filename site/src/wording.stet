@@ -6,7 +6,7 @@ import ./rules/grid { Spot, column_name, spot_name }
 import ./rules/line { Line }
 import ./rules/outlook { Pour }
 import ./rules/spill { Spill }
-import ./rules/square { Square, clean_count, clean_tables, table_count, table_number }
+import ./rules/square { Square, clean_count, table_count, table_number }
 
 // The first scoop drops at noon, and there's one an hour.
 pub fn hour(round: Int) -> Text {
@@ -27,12 +27,8 @@ fn tables_named(square: Square, spots: [Spot]) -> Text {
   if spots.size == 1 { "table {numbers}" } else { "tables {numbers}" }
 }
 
-pub fn doomed_tables(square: Square, outcome: Spill) -> List<Spot> {
-  clean_tables(square).filter(spot => outcome.after[spot].cream > 0)
-}
-
 pub fn forecast(game: Game, outcome: Spill) -> Text {
-  doomed = doomed_tables(game.square, outcome)
+  doomed = outcome.doomed_tables(game.square)
   topped = game.boards.standing.count(board => outcome.crosses(board))
   var parts = List<Text>()
   if topped > 0 { parts.push("tops {topped.with_noun("board", "boards")}") }

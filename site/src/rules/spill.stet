@@ -1,7 +1,7 @@
 // All that one scoop does: it lands, it settles, and then the drains swallow.
 import ./flow { Flow, are_lawful, depth_after, in_order, is_lawful, settle }
 import ./grid { Gap, Spot, spot_count }
-import ./square { Square, Units, has_dry_planters, total_cream }
+import ./square { Square, Units, clean_tables, has_dry_planters, total_cream }
 
 pub const drain_thirst = 3
 
@@ -79,4 +79,9 @@ pub fn Spill.crosses(self, gap: Gap) -> Bool {
   claim result == any flow in in_order(@waves) { flow.gap() == gap }
 
   @waves.any(flows => flows.any(flow => flow.gap() == gap))
+}
+
+// The tables that this spill spoils, of those that were clean before it.
+pub fn Spill.doomed_tables(self, before: Square) -> List<Spot> {
+  clean_tables(before).filter(spot => @after[spot].cream > 0)
 }
