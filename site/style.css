@@ -13,10 +13,10 @@
 html { background: #fff5e8 }
 
 /* The picture is as large as the window's height allows, with the hours under it and the controls
-   beside it. */
+   beside it. app.stet sets --picture-ratio, from the size in picture/layout.stet. */
 main {
   display: grid;
-  grid-template-columns: minmax(0, max(30rem, calc((100dvh - 6.5rem) * 960 / 830))) clamp(23rem, 32vw, 26rem);
+  grid-template-columns: minmax(0, max(30rem, calc((100dvh - 6.5rem) * var(--picture-ratio)))) clamp(23rem, 32vw, 26rem);
   grid-template-rows: auto 1fr;
   gap: 0.6rem 1.5rem;
   justify-content: center;
@@ -28,11 +28,6 @@ main {
 main > header { display: flex; flex-wrap: wrap; grid-column: 2; align-items: center; gap: 0.3rem }
 .afternoon { display: grid; grid-area: 1 / 1 / 3; align-content: start; gap: 0.6rem }
 .afternoon [role="tabpanel"] { padding: 0 }
-
-/* The hours are tabs, which look like a row of scoops. */
-.day [role="tablist"] { display: grid; grid-template-columns: repeat(8, minmax(0, 1fr)); gap: 0; overflow: visible; border: 0; box-shadow: none }
-.day [role="tab"] { flex-direction: column; gap: 0.1rem; height: auto; margin: 0; padding: 0.2rem; border: 2px solid transparent; border-radius: 12px; box-shadow: none; color: var(--ink) }
-.day [aria-selected="true"] { border-color: var(--ink); background: white }
 
 h1 { width: 100%; margin: 0; color: var(--berry); font-size: 1.7rem; font-style: italic }
 h1 + p { width: 100%; margin: -0.3rem 0 0.1rem }
@@ -49,7 +44,7 @@ aside { display: flex; flex-direction: column; align-self: start; gap: 0.8rem }
    at the left, and everything else scrolls beside it. */
 @media (orientation: landscape) and ((width < 56rem) or (height < 32.5rem)) {
   main {
-    grid-template-columns: minmax(0, calc((100svh - 1rem) * 960 / 830)) minmax(clamp(15rem, 36vw, 23rem), 1fr);
+    grid-template-columns: minmax(0, calc((100svh - 1rem) * var(--picture-ratio))) minmax(clamp(15rem, 36vw, 23rem), 1fr);
     grid-template-rows: auto auto 1fr;
     column-gap: 0.5rem;
     max-width: 64rem;
@@ -61,9 +56,4 @@ aside { display: flex; flex-direction: column; align-self: start; gap: 0.8rem }
   h1 { font-size: 1.2rem }
   .afternoon { display: contents }
   .afternoon [role="tabpanel"] { position: sticky; top: 0.5rem; grid-area: 1 / 1 / 4; align-self: start }
-  .day { container-type: inline-size }
-
-  @container (width < 23rem) {
-    .day [role="tablist"] { grid-template-columns: repeat(4, minmax(0, 1fr)) }
-  }
 }

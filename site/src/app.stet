@@ -9,6 +9,7 @@ import ./hours { Hours }
 import ./keys
 import ./new_game { NewGame }
 import ./outlook { Outlook }
+import ./picture/layout { picture_height, picture_width }
 import ./picture/pen { Nobody, Onlooker }
 import ./play
 import ./setup
@@ -19,7 +20,11 @@ import ./turn { Turn }
 with Onlooker = Nobody {}
 
 view Page() {
-  <main class="light" on.keydown={keys.press(event)}>
+  <main
+    class="light"
+    style.--picture-ratio="{picture_width} / {picture_height}"
+    on.keydown={keys.press(event)}
+  >
     <header>
       <h1>"The Great Cone Melts"</h1>
       <p>"Can half the cafe tables stay clean until sunset?"</p>

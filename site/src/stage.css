@@ -5,7 +5,7 @@ canvas {
   width: 100%;
   cursor: pointer;
   touch-action: none;
-  aspect-ratio: 960 / 830;
+  aspect-ratio: var(--picture-ratio);
   border-radius: 18px;
   box-shadow: 0 8px 28px #4a234433;
 }
