@@ -1,7 +1,5 @@
 import test_tabs { BrowserTab, css, wait }
-import ./helpers {
-  Screen, cart, click_at, color, has_board, ledger, let_it_drop, open_page, open_phone, scoop,
-}
+import ./helpers { Screen, cart, click_at, color, has_board, ledger, let_it_drop, open_page, scoop }
 import ./picture/layout { middle_of }
 import ./rules/helpers as rule_helpers { gap }
 import ./rules/plazas { Plaza }
@@ -87,7 +85,7 @@ test "a turn can be played by touch on a phone that's held sideways" {
   set_time_limit(120s)
   (width, height) = [(640, 360), (568, 320), (667, 375), (844, 390)][each(0..4)]
   screen = Screen { width, height }
-  tab = open_phone(screen)
+  tab = open_page(touch_screen: screen)
 
   // A key locks the tilt, since a test's own tap would scroll to the button.
   tab.press("e")
@@ -110,7 +108,7 @@ test "a turn can be played by touch on a phone that's held sideways" {
 
 test "any screen that's held sideways shows the whole picture, and has room beside it to swipe" {
   set_time_limit(120s)
-  tab = open_phone(Screen { width: 568, height: 320 })
+  tab = open_page(touch_screen: Screen { width: 568, height: 320 })
   for width in [568, 640, 740, 844, 895, 896, 932, 1024, 1366] {
     for height in [320, 360, 430, 519, 520, 600, 768].filter(height => height < width) {
       tab.resize(width, height)
@@ -125,7 +123,7 @@ test "any screen that's held sideways shows the whole picture, and has room besi
 test "swipes reach every control on the smallest screen, and change nothing" {
   set_time_limit(120s)
   screen = Screen { width: 568, height: 320 }
-  tab = open_phone(screen)
+  tab = open_page(touch_screen: screen)
   if each(false, true) { tab.press("e") }
   before = tab.stored(:local, "great-cone-game")
   controls = css("button, input")
@@ -142,7 +140,7 @@ test "swipes reach every control on the smallest screen, and change nothing" {
 }
 
 test "a swipe that begins on the slider leaves the tilt alone, but a drag along it tilts" {
-  tab = open_phone(Screen { width: 640, height: 360 })
+  tab = open_page(touch_screen: Screen { width: 640, height: 360 })
   tab.finger_down("Tilt", 190, 16)
   tab.finger_move("Tilt", 190, -100)
   tab.finger_up()

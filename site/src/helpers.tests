@@ -1,17 +1,9 @@
 // Steps that the page tests share. Points are in the picture's own units, 960 across.
-import test_tabs { BoundingBox, BrowserTab, css, open_blank_tab, open_tab, wait }
+import test_tabs { BoundingBox, BrowserTab, css, open_blank_tab, wait }
 import ./picture/layout { middle_of }
 import ./rules/grid { all_gaps }
 import ./rules/helpers { gap }
 import ./rules/plazas { Plaza }
-
-// Opens a game for two people, so that a test can play both sides.
-pub fn open_page() -> BrowserTab {
-  tab = open_tab("/")
-  tab.set_frame_rate(2)
-  begin(tab, ["A friend"])
-  tab
-}
 
 pub data Screen { width: Int, height: Int }
 
@@ -22,13 +14,29 @@ pub fn Screen.shows(self, box: BoundingBox) -> Bool {
     and box.y + box.height <= F64(@height)
 }
 
-// The same as open_page, on a touch screen.
-pub fn open_phone(screen: Screen) -> BrowserTab {
-  tab = open_blank_tab()
-  tab.add_touch_screen()
-  tab.resize(screen.width, screen.height)
+// Sets up the device and its storage, and opens the page as a visitor would find it.
+pub fn visit_page(
+  browser: Str = "tab",
+  touch_screen: Screen? = none,
+  stored: [(Text, Text?)] = [],
+  is_storage_full: Bool = false,
+) -> BrowserTab {
+  tab = open_blank_tab(browser: browser)
+  if touch_screen is some(screen) {
+    tab.add_touch_screen()
+    tab.resize(screen.width, screen.height)
+  }
+
+  for (key, text) in stored { tab.store(:local, key, text) }
+  if is_storage_full { tab.set_storage_full(true) }
   tab.visit("/")
   tab.set_frame_rate(2)
+  tab
+}
+
+// Opens a game for two people, so that a test can play both sides.
+pub fn open_page(touch_screen: Screen? = none) -> BrowserTab {
+  tab = visit_page(touch_screen: touch_screen)
   begin(tab, ["A friend"])
   tab
 }
@@ -97,8 +105,7 @@ pub fn let_it_drop(tab: BrowserTab) {
 }
 
 pub fn pour_at(tab: BrowserTab, tilt: Int) {
-  tab.type("Tilt", "{tilt}")
-  tab.click("Lock the tilt")
+  lock_at(tab, tilt)
   if tab.is_disabled("Let it drop") { wait(3s) }
   let_it_drop(tab)
 }

@@ -1,7 +1,7 @@
 import test_tabs { BrowserTab, css }
 import ./helpers {
-  begin, boards, cart, click_gap, color, come_back_to_an_empty_cart, forecast, let_it_drop,
-  open_page,
+  begin, boards, cart, click_gap, color, come_back_to_an_empty_cart, forecast, let_it_drop, lock_at,
+  open_page, pour_at,
 }
 
 with test_tabs
@@ -10,8 +10,7 @@ const gold = "ffd23f"
 
 test "the first hint for the sweeper is marked, and building it saves the table" {
   tab = open_page()
-  tab.type("Tilt", "1")
-  tab.click("Lock the tilt")
+  lock_at(tab, 1)
 
   // Every way down from the top terrace passes B3, E5, G5 or J3.
   expect tab.texts(css(".marked b")) == ["4 boards seal all 8 tables"]
@@ -35,8 +34,7 @@ test "a line is only called complete once all its boards stand" {
   tab.click(css(".marked .small"))
   expect not tab.has_text(css(".marked small"), "Complete.")
   let_it_drop(tab)
-  tab.type("Tilt", "1")
-  tab.click("Lock the tilt")
+  lock_at(tab, 1)
   tab.click(css(".marked .small"))
   expect tab.has_text(css(".marked small"), "Complete.")
   expect cart(tab) == "0 moves left · 1 board in the cart"
@@ -55,8 +53,7 @@ test "a hint tells the cone where and when a line gives way, and aims there" {
 
 test "choosing a hint gilds just the stones that it shelters" {
   tab = open_page()
-  tab.type("Tilt", "1")
-  tab.click("Lock the tilt")
+  lock_at(tab, 1)
   tab.click("Mark in gold")
   (b7, e7) = (color(tab, 160, 722), color(tab, 400, 722))
   tab.click("Mark in gold")
@@ -67,9 +64,7 @@ test "choosing a hint gilds just the stones that it shelters" {
 test "a line that can't be finished in this round is begun where the scoop runs" {
   tab = open_page()
   begin(tab, ["Mango Market"])
-  tab.type("Tilt", "9")
-  tab.click("Lock the tilt")
-  let_it_drop(tab)
+  pour_at(tab, 9)
   tab.click("Lock the tilt")
   expect tab.texts(css(".marked .sr-only")) == ["A4–B4, I4–I5, I5–J5, F7–F8"]
   expect forecast(tab) == "This scoop spoils table 4."
@@ -81,8 +76,7 @@ test "a double click on Build builds that line, and no other" {
   set_time_limit(120s)
   tab = open_page()
   for tilt in [1, 7] {
-    tab.type("Tilt", "{tilt}")
-    tab.click("Lock the tilt")
+    lock_at(tab, tilt)
     tab.click(css(".marked .small"))
     let_it_drop(tab)
   }
@@ -99,14 +93,9 @@ test "a hint warns when this scoop gets in before its line can be finished" {
   set_time_limit(120s)
   tab = open_page()
   begin(tab, ["Pistachio Steps"])
-  for tilt in [5, 1, 1] {
-    tab.type("Tilt", "{tilt}")
-    tab.click("Lock the tilt")
-    let_it_drop(tab)
-  }
+  for tilt in [5, 1, 1] { pour_at(tab, tilt) }
 
-  tab.type("Tilt", "2")
-  tab.click("Lock the tilt")
+  lock_at(tab, 2)
   tab.click(css(".hint:nth-child(2) .plain"))
   expect tab.texts(css(".marked .plain > *")) == [
     "5 boards seal tables 3, 4, 6, 7 and 8",
@@ -124,8 +113,7 @@ fn page_with_an_empty_cart() -> BrowserTab {
   tab = open_page()
   begin(tab, ["Pistachio Steps"])
   for (tilt, stones) in [(4, "E4 E5 I5 J5"), (9, "E7 E8 C1 D1"), (6, "H7 H8 E7 E8 G1 H1")] {
-    tab.type("Tilt", "{tilt}")
-    tab.click("Lock the tilt")
+    lock_at(tab, tilt)
     for pair in stones.words().list().chunks(2) { click_gap(tab, :steps, pair[0], pair[1]) }
     let_it_drop(tab)
   }
@@ -146,8 +134,7 @@ test "with an empty cart, the cone's hints stay as they were when it aims" {
 test "a line that's built from an empty cart holds until the hour that its hint gave" {
   set_time_limit(120s)
   tab = page_with_an_empty_cart()
-  tab.type("Tilt", "1")
-  tab.click("Lock the tilt")
+  lock_at(tab, 1)
   expect cart(tab) == "2 moves left · 0 boards in the cart"
   expect tab.texts(css(".marked .plain > *"))
     == ["1 board seals table 6", "A8–B8", "1 to place. Pouring at C tops it at 6 pm."]
@@ -156,8 +143,7 @@ test "a line that's built from an empty cart holds until the hour that its hint 
   expect tab.texts(css(".marked small")) == ["Complete. Pouring at C tops it at 6 pm."]
   for _ in 3..6 {
     let_it_drop(tab)
-    tab.type("Tilt", "2")
-    tab.click("Lock the tilt")
+    lock_at(tab, 2)
   }
 
   table = css(".tables li:nth-child(6)")

@@ -1,7 +1,7 @@
 import test_tabs { css, wait }
 import ./helpers {
-  begin, cart, click_gap, fates, has_board, hour_tab, ledger, open_hours, open_page, outlook,
-  pour_at, scoop,
+  begin, cart, click_gap, fates, has_board, hour_tab, ledger, lock_at, open_hours, open_page,
+  outlook, pour_at, scoop,
 }
 
 with test_tabs
@@ -32,8 +32,7 @@ test "no hour after the foreseen end can be chosen" {
 test "the sweeper can do nothing in another hour, and comes back to the turn as it was" {
   set_time_limit(120s)
   tab = open_page()
-  tab.type("Tilt", "1")
-  tab.click("Lock the tilt")
+  lock_at(tab, 1)
   click_gap(tab, :piazza, "B2", "B3")
   tab.press("down")
   tab.click(hour_tab("2 pm"))
@@ -85,8 +84,7 @@ test "a drag is dropped when another finger chooses an hour" {
 test "no hour can be chosen while the page moves or a scoop drops" {
   tab = open_page()
   begin(tab, ["Sharp", "The cone"])
-  tab.type("Tilt", "1")
-  tab.click("Lock the tilt")
+  lock_at(tab, 1)
   expect tab.is_visible("The sweeper is running…") and open_hours(tab) == ""
   wait(3s)
   tab.click(hour_tab("1 pm"))

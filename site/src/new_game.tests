@@ -1,5 +1,5 @@
 import test_tabs { BrowserTab, css, wait }
-import ./helpers { Screen, begin, cart, click_gap, hour_tab, open_page, open_phone }
+import ./helpers { Screen, begin, cart, click_gap, hour_tab, open_page }
 import ./picture/layout { Point }
 
 with test_tabs
@@ -71,7 +71,12 @@ fn shown_and_kept(tab: BrowserTab) -> (Text, Text?) {
 test "however a dialog is closed, a second press does nothing to what lay behind it" {
   set_time_limit(180s)
   (is_touch, is_locked) = (each(false, true), each(false, true))
-  tab = if is_touch { open_phone(Screen { width: 1280, height: 800 }) } else { open_page() }
+  tab = if is_touch {
+    open_page(touch_screen: Screen { width: 1280, height: 800 })
+  } else {
+    open_page()
+  }
+
   tab.type("Tilt", "2")
   if is_locked { tab.click("Lock the tilt") }
 

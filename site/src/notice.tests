@@ -1,7 +1,6 @@
 import test_tabs { BoundingBox, BrowserTab, css, wait }
 import ./helpers {
-  Screen, begin, cart, click_gap, come_back_to_an_empty_cart, ledger, notices, open_page,
-  open_phone, pour_at,
+  Screen, begin, cart, click_gap, come_back_to_an_empty_cart, ledger, notices, open_page, pour_at,
 }
 import ./picture/layout { picture_height }
 
@@ -34,7 +33,7 @@ test "the welcome leaves Let it drop free to be tapped" {
   set_time_limit(120s)
   (width, height) = [(390, 800), (360, 740), (412, 780)][each(0..3)]
   screen = Screen { width, height }
-  tab = open_phone(screen)
+  tab = open_page(touch_screen: screen)
   for _ in 0..2 { pour_at(tab, 5) }
   tab.tap("Lock the tilt")
   tab.reload()
@@ -61,7 +60,7 @@ fn expect_a_harmless_notice(tab: BrowserTab, screen: Screen, words: Str) {
 
 test "on any screen, no notice hides a control or a stone, or takes a tap" {
   set_time_limit(180s)
-  tab = open_phone(Screen { width: 390, height: 800 })
+  tab = open_page(touch_screen: Screen { width: 390, height: 800 })
   pour_at(tab, 5)
   tab.tap("Lock the tilt")
   for (upper, lower) in [("E4", "E5"), ("G4", "G5")] { click_gap(tab, :piazza, upper, lower) }

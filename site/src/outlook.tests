@@ -1,5 +1,7 @@
 import test_tabs { css, wait }
-import ./helpers { begin, click_gap, fates, let_it_drop, open_page, outlook, point, pour_at }
+import ./helpers {
+  begin, click_gap, fates, let_it_drop, lock_at, open_page, outlook, point, pour_at,
+}
 
 with test_tabs
 
@@ -37,8 +39,7 @@ test "the sharpest tilt's button aims there, and doesn't lock it" {
 
 test "once the tilt is locked, the outlook follows the sharpest through each move" {
   tab = open_page()
-  tab.type("Tilt", "1")
-  tab.click("Lock the tilt")
+  lock_at(tab, 1)
   at_first: List<Text> = ["Pouring at J wins at 5 pm.", "J is the sharpest tilt after this scoop."]
   expect outlook(tab) == at_first and fates(tab).starts_with("noon,")
   expect tab.count(css(".outlook button")) == 0

@@ -1,7 +1,7 @@
-import test_tabs { BrowserTab, css, open_tab, wait }
+import test_tabs { BrowserTab, css, wait }
 import ./helpers {
   begin, cart, click_at, click_gap, forecast, has_board, hour_tab, ledger, let_it_drop, lock_at,
-  open_hours, open_page, outlook, point, pour_at, scoop, stars,
+  open_hours, open_page, outlook, point, pour_at, scoop, stars, visit_page,
 }
 import ./rules/grid { spot_name }
 import ./rules/helpers as rule_helpers { at }
@@ -11,8 +11,7 @@ import ./rules/rivals { sweeper_moves }
 with test_tabs
 
 test "a first visit opens as the sweeper, who can do nothing until the cone has tilted" {
-  tab = open_tab("/")
-  tab.set_frame_rate(2)
+  tab = visit_page()
   expect tab.is_visible("The cone is tilting…") and tab.is_disabled("Let it drop")
   click_at(tab, 200, 539)
   wait(3s)
@@ -67,8 +66,7 @@ test "a new game stops a scoop in the air, and a rival in mid-move" {
   tab.click("Lock the tilt")
   tab.click("Let it drop")
   begin(tab, ["Sharp", "The cone"])
-  tab.type("Tilt", "1")
-  tab.click("Lock the tilt")
+  lock_at(tab, 1)
   begin(tab, ["A friend"])
   tab.click("Lock the tilt")
   wait(6s)

@@ -1,16 +1,10 @@
-import test_tabs { BrowserTab, becomes_true, css, open_blank_tab, open_tab, role, wait }
+import test_tabs { BrowserTab, becomes_true, css, role, wait }
 import ./helpers {
   begin, cart, click_at, click_gap, color, fates, has_board, hour_tab, ledger, let_it_drop, lock_at,
-  notices, open_hours, open_page, outlook, pour_at, scoop, stars,
+  notices, open_hours, open_page, outlook, pour_at, scoop, stars, visit_page,
 }
 
 with test_tabs
-
-fn open_again(browser: Str = "tab") -> BrowserTab {
-  tab = open_tab("/", browser: browser)
-  tab.set_frame_rate(2)
-  tab
-}
 
 // The square, the hour and whose turn it is.
 fn moment(tab: BrowserTab) -> Text {
@@ -66,7 +60,7 @@ test "a game carries on after a reload, and its earlier hours can be played from
   expect ledger(tab) == ["42", "40", "2"] and notices(tab) == ""
 
   tab.close()
-  later = open_again()
+  later = visit_page()
   expect later.is_visible("Welcome back. It’s 3 pm.")
   later.click(hour_tab("1 pm"))
   expect has_three_boards(later) and ledger(later) == ["12", "12", "0"]
@@ -124,7 +118,7 @@ test "a scoop that was dropping is back in the cone, and drops just once" {
   tab.hide()
   wait(5s)
   tab.close()
-  expect ledger(open_again()) == ["12", "11", "1"]
+  expect ledger(visit_page()) == ["12", "11", "1"]
 }
 
 test "a finished game comes back finished, until Play again replaces it" {
@@ -192,8 +186,8 @@ fn sweeping(tab: BrowserTab) -> List<Text> {
 
 test "the page's boards stand where they stood, and it sweeps on as it would have" {
   set_time_limit(180s)
-  steady = open_again(browser: "steady")
-  reloaded = open_again()
+  steady = visit_page(browser: "steady")
+  reloaded = visit_page()
   for tab in [steady, reloaded] {
     begin(tab, ["Mango Market", "Sharp", "The cone"])
     for _ in 0..2 { pour_at(tab, 5) }
@@ -234,7 +228,7 @@ test "reloads during the page's sweep, and after it, give it no other moves" {
 
 test "once the page's cone has tilted, a reload doesn't let it choose again" {
   set_time_limit(120s)
-  tab = open_again()
+  tab = visit_page()
   wait(3s)
 
   // At 1 pm, Sleepy tilts at random.
@@ -273,7 +267,7 @@ test "Start replaces the kept game, and Cancel doesn't" {
 test "two tabs play their own games, and the one that changed last is kept" {
   set_time_limit(120s)
   first = open_page()
-  second = open_again()
+  second = visit_page()
   begin(second, ["Mango Market"])
   second.click("Lock the tilt")
   first.click(hour_tab("3 pm"))
@@ -385,10 +379,7 @@ test "whatever was under way, a page that Back brings back is like one that's op
     for button in ["Lock the tilt", "Mute"] { tab.click(button) }
   }
 
-  fresh = open_blank_tab(browser: "fresh")
-  for (key, text) in all_that_is_kept(tab) { fresh.store(:local, key, text) }
-  fresh.visit("/")
-  fresh.set_frame_rate(2)
+  fresh = visit_page(browser: "fresh", stored: all_that_is_kept(tab))
   tab.back()
   for time in [0s, 2s, 4s] {
     wait(time)
@@ -420,17 +411,8 @@ const old_memory = `{"latest":{"plaza":"market","side":"cone","rival":"sharp"},"
 
 const readable_game = `{"setup":{"plaza":"steps","side":"cone","rival":"friend"},"diary":{"played":[{"tilt":7,"is_locked":true,"boards":[]}],"present":{"tilt":2,"is_locked":true,"boards":[{"first":1,"second":2}]},"has_gone_back":false}}`
 
-fn open_with(game: Str?) -> BrowserTab {
-  tab = open_blank_tab()
-  tab.store(:local, "great-cone", old_memory)
-  tab.store(:local, "great-cone-game", game)
-  tab.visit("/")
-  tab.set_frame_rate(2)
-  tab
-}
-
 test "a game that this version kept can be read" {
-  tab = open_with(readable_game)
+  tab = visit_page(stored: [("great-cone", old_memory), ("great-cone-game", readable_game)])
   expect moment(tab) == "Pistachio Steps | 1 pm | Sweeper, to your boards"
   expect cart(tab) == "1 move left · 4 boards in the cart"
 }
@@ -446,7 +428,8 @@ test "with no game that can be read, a new one has the last choices, and the sta
     // This board stands against a planter.
     readable_game.replace(`"first":1,"second":2`, `"first":0,"second":1`),
   ]
-  tab = open_with(damaged[each(0..6)])
+  game = damaged[each(0..6)]
+  tab = visit_page(stored: [("great-cone", old_memory), ("great-cone-game", game)])
   expect moment(tab) == "Mango Market | noon | Cone, pick your spot"
   expect notices(tab) == "" and choices(tab) == "Mango Market, Sharp, The cone"
   expect tab.is_visible("Unmute") and stars(tab) == 1
@@ -456,10 +439,7 @@ test "with no game that can be read, a new one has the last choices, and the sta
 }
 
 test "a browser that won't keep anything still plays" {
-  tab = open_blank_tab()
-  tab.set_storage_full(true)
-  tab.visit("/")
-  tab.set_frame_rate(2)
+  tab = visit_page(is_storage_full: true)
   wait(3s)
   let_it_drop(tab)
   expect moment(tab) == "Piazza Vaniglia | 1 pm | Sweeper, to your boards"

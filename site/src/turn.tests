@@ -1,6 +1,6 @@
 import json
 import test_tabs { BoundingBox, BrowserTab, css, wait }
-import ./helpers { Screen, begin, hour_tab, let_it_drop, open_page, open_phone }
+import ./helpers { Screen, begin, hour_tab, let_it_drop, open_page }
 import ./kept_game { KeptGame }
 import ./rules/afternoon { Afternoon }
 import ./rules/rivals { moves_to_come }
@@ -60,7 +60,12 @@ test "however a game ends, no control comes to where Let it drop was" {
   ]
   (chosen, winner, heading) = endings[each(0..4)]
   is_touch = each(false, true)
-  tab = if is_touch { open_phone(Screen { width: 390, height: 800 }) } else { open_page() }
+  tab = if is_touch {
+    open_page(touch_screen: Screen { width: 390, height: 800 })
+  } else {
+    open_page()
+  }
+
   sizes: List<(Int, Int)> = if is_touch {
     [(390, 800), (320, 568), (568, 320), (844, 390)]
   } else {
@@ -92,7 +97,7 @@ test "however a game ends, no control comes to where Let it drop was" {
 }
 
 test "a double tap on Play again doesn't tilt the new game by the slider that comes beside it" {
-  tab = open_phone(Screen { width: 390, height: 800 })
+  tab = open_page(touch_screen: Screen { width: 390, height: 800 })
   tab.store(:local, "great-cone-game", last_scoop(Setup { rival: :friend }, :sweeper))
   tab.reload()
   let_it_drop(tab)
