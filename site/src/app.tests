@@ -1,21 +1,23 @@
 import test_tabs { BrowserTab, css, wait }
-import ./helpers { Screen, cart, click_at, color, has_board, ledger, let_it_drop, open_page, scoop }
-import ./picture/layout { middle_of }
-import ./rules/helpers as rule_helpers { gap }
-import ./rules/plazas { Plaza }
+import ./helpers {
+  Screen, cart, color, drag, has_board, in_gap, in_picture, in_window, ledger, let_it_drop,
+  open_page, press_at, scoop, sky_over,
+}
+import ./picture/layout { Point }
 
 with test_tabs
 
 test "the square is drawn, with a white cloth on the table at C4" {
-  expect color(open_page(), 226, 530) == "ffffff"
+  expect color(open_page(), in_picture(226, 530)) == "ffffff"
 }
 
 test "a scoop lands where the cone was tilted, and is counted" {
   tab = open_page()
-  click_at(tab, 160, 200)
+  press_at(tab, sky_over("B"))
   tab.click("Lock the tilt")
   let_it_drop(tab)
-  expect color(tab, 180, 370) == "ff9dbb" and color(tab, 820, 370) != "ff9dbb"
+  expect color(tab, in_picture(180, 370)) == "ff9dbb"
+    and color(tab, in_picture(820, 370)) != "ff9dbb"
   expect ledger(tab) == ["12", "12", "0"]
 }
 
@@ -23,15 +25,16 @@ test "the preview names the table that a scoop will spoil, and the scoop then sp
   tab = open_page()
   expect tab.texts(css(".forecast > *"))
     == ["12 units of strawberry on F1", "This scoop spoils no table. The drains take 1."]
-  click_at(tab, 160, 200)
+  press_at(tab, sky_over("B"))
   expect tab.texts(css(".forecast > *"))
     == ["12 units of strawberry on B1", "This scoop spoils table 1."]
   expect tab.texts(css(".threatened")) == ["1"] and tab.count(css(".spoiled")) == 0
-  expect color(tab, 232, 507) == "dc2626" and color(tab, 712, 507) != "dc2626"
+  expect color(tab, in_picture(232, 507)) == "dc2626"
+    and color(tab, in_picture(712, 507)) != "dc2626"
 
   tab.click("Lock the tilt")
   let_it_drop(tab)
-  expect tab.texts(css(".spoiled")) == ["1"] and color(tab, 226, 528) == "7d5a74"
+  expect tab.texts(css(".spoiled")) == ["1"] and color(tab, in_picture(226, 528)) == "7d5a74"
   expect tab.texts(css(".tables h2")) == ["7 tables clean the sweeper needs 4"]
   expect tab.texts(css(".day h2")) == ["It’s 1 pm 7 scoops until sunset"]
 }
@@ -41,18 +44,18 @@ test "the stones that a scoop will wet are tinted beforehand, and no others are"
   tab.click("Mark in gold")
 
   // These are C1, A3 and B5, which a scoop on B1 reaches, and D1, C2 and C5, which it doesn't.
-  points = [
+  places = [
     (240.0, 374.0), (80.0, 490.0), (160.0, 606.0), (320.0, 374.0), (240.0, 428.0), (240.0, 606.0),
-  ]
+  ].map(((x, y)) => in_picture(x, y))
   expected = [true, true, true, false, false, false]
   tab.type("Tilt", "9")
-  bare = points.map(((x, y)) => color(tab, x, y))
+  bare = places.map(place => color(tab, place))
   tab.type("Tilt", "1")
-  for i, (x, y) in points { expect (color(tab, x, y) != bare[i]) == expected[i] }
+  for i, place in places { expect (color(tab, place) != bare[i]) == expected[i] }
   tab.click("Lock the tilt")
   let_it_drop(tab)
   tab.type("Tilt", "9")
-  for i, (x, y) in points { expect (color(tab, x, y) == "ff9dbb") == expected[i] }
+  for i, place in places { expect (color(tab, place) == "ff9dbb") == expected[i] }
 }
 
 test "the page fits a phone" {
@@ -64,21 +67,8 @@ test "the page fits a phone" {
 
 // Swipes where a right thumb rests, well clear of the screen's edge.
 fn swipe_up(tab: BrowserTab, screen: Screen) {
-  page = tab.bounding_box(css("main"))
-  (x, y) = (F64(screen.width - 120) - page.x, F64(screen.height / 2) - page.y)
-  tab.finger_down(css("main"), x, y + 60.0)
-  tab.finger_move(css("main"), x, y - 60.0)
-  tab.finger_up()
-}
-
-// Drags a finger from one gap to another, which is a tap if they're the same.
-fn touch_gaps(tab: BrowserTab, from: (Str, Str), to: (Str, Str)) {
-  scale = tab.bounding_box(css("canvas")).width / 960.0
-  start = middle_of(Plaza.piazza.square(), gap(from.0, from.1))
-  end = middle_of(Plaza.piazza.square(), gap(to.0, to.1))
-  tab.finger_down(css("canvas"), start.x * scale, start.y * scale)
-  if from != to { tab.finger_move(css("canvas"), end.x * scale, end.y * scale) }
-  tab.finger_up()
+  thumb = in_window(Point { x: F64(screen.width - 120), y: F64(screen.height / 2) })
+  drag(tab, thumb.shifted(0, 60), thumb.shifted(0, -60), :finger)
 }
 
 test "a turn can be played by touch on a phone that's held sideways" {
@@ -96,9 +86,9 @@ test "a turn can be played by touch on a phone that's held sideways" {
   expect cart(tab) == "2 moves left · 5 boards in the cart"
   expect screen.shows(tab.bounding_box("Let it drop"))
   expect screen.shows(tab.bounding_box(css("canvas")))
-  touch_gaps(tab, ("E4", "E5"), ("E4", "E5"))
+  press_at(tab, in_gap("E4", "E5"), :finger)
   expect has_board(tab, "E4", "E5")
-  touch_gaps(tab, ("E4", "E5"), ("E7", "E8"))
+  drag(tab, in_gap("E4", "E5"), in_gap("E7", "E8"), :finger)
   expect has_board(tab, "E7", "E8") and not has_board(tab, "E4", "E5")
   expect cart(tab) == "1 move left · 4 boards in the cart"
   tab.tap("Let it drop")
@@ -170,5 +160,5 @@ test "a drain is bare again once it has swallowed" {
   tab = open_page()
   tab.click("Lock the tilt")
   let_it_drop(tab)
-  expect ledger(tab) == ["12", "11", "1"] and color(tab, 480, 477) == "2e2c42"
+  expect ledger(tab) == ["12", "11", "1"] and color(tab, in_picture(480, 477)) == "2e2c42"
 }

@@ -1,8 +1,8 @@
-// Steps that the page tests share. Points are in the picture's own units, 960 across.
+// Steps that the page tests share.
 import test_tabs { BoundingBox, BrowserTab, css, open_blank_tab, wait }
-import ./picture/layout { middle_of }
-import ./rules/grid { all_gaps }
-import ./rules/helpers { gap }
+import ./picture/layout { Point, center_of, middle_of, picture_width }
+import ./rules/grid { all_gaps, spot_name }
+import ./rules/helpers { at, gap }
 import ./rules/plazas { Plaza }
 
 pub data Screen { width: Int, height: Int }
@@ -47,51 +47,134 @@ pub fn begin(tab: BrowserTab, choices: [Str]) {
   tab.click("Start")
 }
 
-fn scale(tab: BrowserTab) -> F64 { tab.bounding_box(css("canvas")).width / 960.0 }
+// A place is measured in the picture's own units, or else in the window's pixels. A step there
+// fails if anything covers the picture, or the element that it's meant to be `over`.
+type Frame = picture | window(over: Text)
+pub type Place { point: Point, frame: Frame }
 
-pub fn point(tab: BrowserTab, x: F64, y: F64) {
-  tab.point_at(css("canvas"), x * scale(tab), y * scale(tab))
+pub fn in_picture(x: F64, y: F64) -> Place { Place { point: Point { x, y }, frame: :picture } }
+
+pub fn in_window(point: Point, over: Str = css("html")) -> Place {
+  Place { point, frame: :window(over) }
 }
 
-pub fn click_at(tab: BrowserTab, x: F64, y: F64) {
-  point(tab, x, y)
+pub fn Place.shifted(self, across: F64, down: F64) -> Place {
+  Place { ..self, point: Point { x: @point.x + across, y: @point.y + down } }
+}
+
+pub fn sky_over(column: Str) -> Place {
+  in_picture(center_of(Plaza.piazza.square(), at("{column}1")).x, 150)
+}
+
+// The middle of the gap between two stones, such as "B4" and "C4".
+pub fn in_gap(a: Str, b: Str, plaza: Plaza = :piazza) -> Place {
+  Place { point: middle_of(plaza.square(), gap(a, b)), frame: :picture }
+}
+
+// The window's pixel that's this far across an element and down it, wherever that is now.
+pub fn spot_in(tab: BrowserTab, target: Str, across: F64 = 0.5, down: F64 = 0.5) -> Point {
+  box = tab.bounding_box(target)
+  Point { x: box.x + box.width * across, y: box.y + box.height * down }
+}
+
+// The element that a place is in, and its pixels from that element's corner.
+fn locate(tab: BrowserTab, place: Place) -> (Text, F64, F64) {
+  match place.frame {
+    :picture => {
+      scale = tab.bounding_box(css("canvas")).width / picture_width
+      (css("canvas"), place.point.x * scale, place.point.y * scale)
+    }
+    :window(over) => {
+      box = tab.bounding_box(over)
+      (over, place.point.x - box.x, place.point.y - box.y)
+    }
+  }
+}
+
+pub type Pointer = mouse | finger | second_finger
+
+fn Pointer.finger_number(self) -> Int {
+  if self == :second_finger { 2 } else { 1 }
+}
+
+// A finger has to be down already.
+pub fn move_to(tab: BrowserTab, place: Place, pointer: Pointer = :mouse) {
+  (target, x, y) = locate(tab, place)
+  if pointer == :mouse { return tab.point_at(target, x, y) }
+  tab.finger_move(target, x, y, finger: pointer.finger_number())
+}
+
+pub fn hold(tab: BrowserTab, place: Place, pointer: Pointer = :mouse) {
+  (target, x, y) = locate(tab, place)
+  if pointer != :mouse {
+    return tab.finger_down(target, x, y, finger: pointer.finger_number())
+  }
+
+  tab.point_at(target, x, y)
   tab.pointer_down()
-  tab.pointer_up()
 }
 
-// Clicks between two stones, such as "B4" and "C4".
-pub fn click_gap(tab: BrowserTab, plaza: Plaza, a: Str, b: Str) {
-  middle = middle_of(plaza.square(), gap(a, b))
-  click_at(tab, middle.x, middle.y)
+pub fn let_go(tab: BrowserTab, pointer: Pointer = :mouse) {
+  if pointer == :mouse { tab.pointer_up() } else { tab.finger_up(finger: pointer.finger_number()) }
 }
 
-// Whether a board stands between two stones that lie one above the other.
-pub fn has_board(tab: BrowserTab, a: Str, b: Str) -> Bool {
-  middle = middle_of(Plaza.piazza.square(), gap(a, b))
-  color(tab, middle.x, middle.y - 4.0) is "0e8f7e" | "dc2626"
+pub fn press_at(tab: BrowserTab, place: Place, pointer: Pointer = :mouse) {
+  hold(tab, place, pointer)
+  let_go(tab, pointer)
 }
+
+pub fn drag(tab: BrowserTab, from: Place, to: Place, pointer: Pointer = :mouse) {
+  hold(tab, from, pointer)
+  move_to(tab, to, pointer)
+  let_go(tab, pointer)
+}
+
+// Presses each place as soon after the last as the second half of a double press comes.
+pub fn press_quickly(tab: BrowserTab, places: [Place], pointer: Pointer = :mouse) {
+  for place in places {
+    press_at(tab, place, pointer)
+    wait(120ms)
+  }
+}
+
+// Clicks between each pair of stones in turn, as in "B2 B3, J2 J3".
+pub fn click_gaps(tab: BrowserTab, pairs: Str, plaza: Plaza = :piazza) {
+  for pair in pairs.split(',') {
+    stones = pair.words().list()
+    press_at(tab, in_gap(stones[0], stones[1], plaza))
+  }
+}
+
+// The color there once the picture has caught up, as in "ff9dbb".
+pub fn color(tab: BrowserTab, place: Place) -> Text {
+  wait(1s)
+  color_now(tab, place)
+}
+
+pub fn color_now(tab: BrowserTab, place: Place) -> Text {
+  (target, x, y) = locate(tab, place)
+  found = tab.color_at(target, x, y)
+  "{found.r.hex(2)}{found.g.hex(2)}{found.b.hex(2)}"
+}
+
+// Where a board's middle stripe is painted, a little above its gap.
+pub fn on_board(a: Str, b: Str, plaza: Plaza = :piazza) -> Place {
+  in_gap(a, b, plaza).shifted(0, -4)
+}
+
+// A board is green, or red if it's about to be topped.
+fn is_board(paint: Str) -> Bool { paint is "0e8f7e" | "dc2626" }
+
+pub fn has_board(tab: BrowserTab, a: Str, b: Str) -> Bool { is_board(color(tab, on_board(a, b))) }
 
 // Every board that's painted on the square, in reading order, as in "B2–B3, B4–C4".
 pub fn boards(tab: BrowserTab, plaza: Plaza) -> Text {
   wait(1s)
-  square = plaza.square()
   painted = all_gaps().filter(way => {
-    middle = middle_of(square, way)
-    color_now(tab, middle.x, middle.y - 4.0) is "0e8f7e" | "dc2626"
+    is_board(color_now(tab, on_board(spot_name(way.first), spot_name(way.second), plaza)))
   })
 
   painted.map(way => way.name()).join(", ")
-}
-
-// The color there once the picture has caught up, as in "ff9dbb".
-pub fn color(tab: BrowserTab, x: F64, y: F64) -> Text {
-  wait(1s)
-  color_now(tab, x, y)
-}
-
-pub fn color_now(tab: BrowserTab, x: F64, y: F64) -> Text {
-  found = tab.color_at(css("canvas"), x * scale(tab), y * scale(tab))
-  "{found.r.hex(2)}{found.g.hex(2)}{found.b.hex(2)}"
 }
 
 pub fn lock_at(tab: BrowserTab, tilt: Int) {
@@ -113,9 +196,9 @@ pub fn pour_at(tab: BrowserTab, tilt: Int) {
 // With all five boards standing, the page is reloaded in the sweeper's turn at 3 pm.
 pub fn come_back_to_an_empty_cart() -> BrowserTab {
   tab = open_page()
-  for stones in ["B2 B3 J2 J3", "E4 E5 G4 G5", "E7 E8"] {
+  for gaps in ["B2 B3, J2 J3", "E4 E5, G4 G5", "E7 E8"] {
     lock_at(tab, 5)
-    for pair in stones.words().list().chunks(2) { click_gap(tab, :piazza, pair[0], pair[1]) }
+    click_gaps(tab, gaps)
     let_it_drop(tab)
   }
 

@@ -1,7 +1,7 @@
 import test_tabs { BrowserTab, css }
 import ./helpers {
-  begin, boards, cart, click_gap, color, come_back_to_an_empty_cart, forecast, let_it_drop, lock_at,
-  open_page, pour_at,
+  begin, boards, cart, click_gaps, color, come_back_to_an_empty_cart, forecast, in_gap, in_picture,
+  let_it_drop, lock_at, open_page, pour_at,
 }
 
 with test_tabs
@@ -15,17 +15,17 @@ test "the first hint for the sweeper is marked, and building it saves the table"
   // Every way down from the top terrace passes B3, E5, G5 or J3.
   expect tab.texts(css(".marked b")) == ["4 boards seal all 8 tables"]
   expect tab.texts(css(".marked .sr-only")) == ["B2–B3, J2–J3, E4–E5, G4–G5"]
-  for (x, y) in [(160.0, 446.0), (800.0, 446.0), (400.0, 566.0), (560.0, 566.0)] {
-    expect color(tab, x, y) == gold
+  for (a, b) in [("B2", "B3"), ("J2", "J3"), ("E4", "E5"), ("G4", "G5")] {
+    expect color(tab, in_gap(a, b)) == gold
   }
 
   tab.click(css(".marked button", text: "Build 2"))
   expect cart(tab) == "0 moves left · 3 boards in the cart"
   expect forecast(tab).contains("spoils no table")
   expect tab.has_text(css(".marked small"), "2 to place.")
-  expect color(tab, 160, 446) != gold and color(tab, 400, 566) == gold
+  expect color(tab, in_gap("B2", "B3")) != gold and color(tab, in_gap("E4", "E5")) == gold
   tab.click("Mark in gold")
-  expect color(tab, 400, 566) != gold
+  expect color(tab, in_gap("E4", "E5")) != gold
 }
 
 test "a line is only called complete once all its boards stand" {
@@ -55,10 +55,10 @@ test "choosing a hint gilds just the stones that it shelters" {
   tab = open_page()
   lock_at(tab, 1)
   tab.click("Mark in gold")
-  (b7, e7) = (color(tab, 160, 722), color(tab, 400, 722))
+  (b7, e7) = (color(tab, in_picture(160, 722)), color(tab, in_picture(400, 722)))
   tab.click("Mark in gold")
   tab.click(css(".hint b", text: "3 boards seal tables 1, 5 and 7"))
-  expect color(tab, 160, 722) != b7 and color(tab, 400, 722) == e7
+  expect color(tab, in_picture(160, 722)) != b7 and color(tab, in_picture(400, 722)) == e7
 }
 
 test "a line that can't be finished in this round is begun where the scoop runs" {
@@ -112,9 +112,9 @@ test "a hint warns when this scoop gets in before its line can be finished" {
 fn page_with_an_empty_cart() -> BrowserTab {
   tab = open_page()
   begin(tab, ["Pistachio Steps"])
-  for (tilt, stones) in [(4, "E4 E5 I5 J5"), (9, "E7 E8 C1 D1"), (6, "H7 H8 E7 E8 G1 H1")] {
+  for (tilt, gaps) in [(4, "E4 E5, I5 J5"), (9, "E7 E8, C1 D1"), (6, "H7 H8, E7 E8, G1 H1")] {
     lock_at(tab, tilt)
-    for pair in stones.words().list().chunks(2) { click_gap(tab, :steps, pair[0], pair[1]) }
+    click_gaps(tab, gaps, :steps)
     let_it_drop(tab)
   }
 

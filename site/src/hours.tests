@@ -1,7 +1,7 @@
 import test_tabs { css, wait }
 import ./helpers {
-  begin, cart, click_gap, fates, has_board, hour_tab, ledger, lock_at, open_hours, open_page,
-  outlook, pour_at, scoop,
+  begin, cart, click_gaps, fates, has_board, hold, hour_tab, in_gap, ledger, let_go, lock_at,
+  open_hours, open_page, outlook, pour_at, scoop,
 }
 
 with test_tabs
@@ -33,13 +33,13 @@ test "the sweeper can do nothing in another hour, and comes back to the turn as 
   set_time_limit(120s)
   tab = open_page()
   lock_at(tab, 1)
-  click_gap(tab, :piazza, "B2", "B3")
+  click_gaps(tab, "B2 B3")
   tab.press("down")
   tab.click(hour_tab("2 pm"))
   expect has_board(tab, "B2", "B3") and ledger(tab) == ["26", "25", "1"]
   expect scoop(tab).starts_with("16 units of pistachio on E1. This scoop spoils table 3.")
 
-  click_gap(tab, :piazza, "J2", "J3")
+  click_gaps(tab, "J2 J3")
   for key in "e z s".words() { tab.press(key) }
   wait(5s)
   expect not has_board(tab, "J2", "J3") and ledger(tab) == ["26", "25", "1"]
@@ -53,7 +53,7 @@ test "the sweeper can do nothing in another hour, and comes back to the turn as 
 test "the cone can't be tilted or locked in another hour" {
   tab = open_page()
   tab.tap(hour_tab("2 pm"))
-  click_gap(tab, :piazza, "J2", "J3")
+  click_gaps(tab, "J2 J3")
   for key in "left e".words() { tab.press(key) }
   expect scoop(tab).starts_with("16 units of pistachio on F1")
   tab.tap(hour_tab("noon"))
@@ -73,11 +73,10 @@ test "the arrows step through the hours without tilting the cone, until Escape" 
 test "a drag is dropped when another finger chooses an hour" {
   tab = open_page()
   tab.click("Lock the tilt")
-  scale = tab.bounding_box(css("canvas")).width / 960.0
-  tab.finger_down(css("canvas"), 200.0 * scale, 539.0 * scale)
+  hold(tab, in_gap("B4", "C4"), :finger)
   tab.press_in(hour_tab("noon"), "right")
   tab.press("escape")
-  tab.finger_up()
+  let_go(tab, :finger)
   expect cart(tab) == "2 moves left · 5 boards in the cart"
 }
 

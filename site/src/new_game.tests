@@ -1,63 +1,45 @@
 import test_tabs { BrowserTab, css, wait }
-import ./helpers { Screen, begin, cart, click_gap, hour_tab, open_page }
+import ./helpers {
+  Screen, begin, cart, click_gaps, hour_tab, in_window, move_to, open_page, press_quickly, spot_in,
+}
 import ./picture/layout { Point }
 
 with test_tabs
 
-fn click_twice(tab: BrowserTab, target: Str) {
-  tab.hover(target)
-  for _ in 0..2 {
-    tab.pointer_down()
-    tab.pointer_up()
-    wait(120ms)
-  }
-}
-
 test "a double click on Cancel stands no board, and one on a gap still stands it and lifts it" {
   tab = open_page()
   for button in ["Lock the tilt", "New game"] { tab.click(button) }
-  click_twice(tab, "Cancel")
+  spot = spot_in(tab, "Cancel")
+  press_quickly(tab, [in_window(spot, over: "Cancel"), in_window(spot)])
   expect cart(tab) == "2 moves left · 5 boards in the cart"
   tab.reload()
   expect cart(tab) == "2 moves left · 5 boards in the cart"
-  click_gap(tab, :piazza, "E4", "E5")
+  click_gaps(tab, "E4 E5")
   expect cart(tab) == "1 move left · 4 boards in the cart"
   wait(120ms)
-  click_gap(tab, :piazza, "E4", "E5")
+  click_gaps(tab, "E4 E5")
   expect cart(tab) == "2 moves left · 5 boards in the cart"
 }
 
 test "a double click on Cancel or Start doesn't tilt the cone" {
   tab = open_page()
   tab.type("Tilt", "1")
-  tab.click("New game")
-  click_twice(tab, "Cancel")
-  expect tab.value("Tilt") == "1"
-  tab.click("New game")
-  click_twice(tab, "Start")
-  expect tab.is_visible("Cone, pick your spot") and tab.value("Tilt") == "5"
+  for (closer, tilt) in [("Cancel", "1"), ("Start", "5")] {
+    tab.click("New game")
+    spot = spot_in(tab, closer)
+    press_quickly(tab, [in_window(spot, over: closer), in_window(spot)])
+    expect tab.is_visible("Cone, pick your spot") and tab.value("Tilt") == tilt
+  }
 }
 
-fn spot_in(tab: BrowserTab, target: Str, across: F64, down: F64) -> Point {
-  box = tab.bounding_box(target)
-  Point { x: box.x + box.width * across, y: box.y + box.height * down }
-}
-
-fn tap_at(tab: BrowserTab, target: Str, spot: Point) {
-  box = tab.bounding_box(target)
-  tab.finger_down(target, spot.x - box.x, spot.y - box.y)
-  tab.finger_up()
-}
-
-// A finger never lands twice on quite the same spot.
-fn press_twice(tab: BrowserTab, spot: Point, is_touch: Bool) {
+// A finger never lands twice on quite the same spot. The mouse makes a true double click, since two
+// of a test's own clicks aren't counted as a pair, and that's how Stet guards the buttons.
+fn double_press_dialog(tab: BrowserTab, spot: Point, is_touch: Bool) {
+  first = in_window(spot, over: css("dialog"))
   if is_touch {
-    tap_at(tab, css("dialog"), spot)
-    wait(120ms)
-    tap_at(tab, css("html"), Point { x: spot.x - 9.0, y: spot.y - 6.0 })
+    press_quickly(tab, [first, in_window(spot).shifted(-9, -6)], :finger)
   } else {
-    box = tab.bounding_box(css("dialog"))
-    tab.point_at(css("dialog"), spot.x - box.x, spot.y - box.y)
+    move_to(tab, first)
     tab.double_click(css("dialog"))
   }
 
@@ -85,14 +67,14 @@ test "however a dialog is closed, a second press does nothing to what lay behind
     spot_in(tab, css("canvas"), 0.17, 0.54),
     spot_in(tab, css(".controls"), 0.9, 0.5),
     spot_in(tab, css(".go"), 0.9, 0.5),
-    spot_in(tab, css(".hint:first-child .small"), 0.5, 0.5),
-    spot_in(tab, hour_tab("1 pm"), 0.5, 0.5),
+    spot_in(tab, css(".hint:first-child .small")),
+    spot_in(tab, hour_tab("1 pm")),
   ]
   var before = shown_and_kept(tab)
   for opener in ["New game", "How to play"] {
     for spot in behind {
       tab.click(opener)
-      press_twice(tab, spot, is_touch)
+      double_press_dialog(tab, spot, is_touch)
       expect shown_and_kept(tab) == before
     }
   }
@@ -109,7 +91,7 @@ test "however a dialog is closed, a second press does nothing to what lay behind
       tab.resize(width, height)
       tab.click(opener)
       tab.hover(closer)
-      press_twice(tab, spot_in(tab, closer, 0.5, 0.5), is_touch)
+      double_press_dialog(tab, spot_in(tab, closer), is_touch)
       expect shown_and_kept(tab) == before
     }
   }

@@ -1,8 +1,9 @@
 import test_tabs { BoundingBox, BrowserTab, css, wait }
 import ./helpers {
-  Screen, begin, cart, click_gap, come_back_to_an_empty_cart, ledger, notices, open_page, pour_at,
+  Screen, begin, cart, click_gaps, come_back_to_an_empty_cart, in_window, ledger, move_to, notices,
+  open_page, pour_at,
 }
-import ./picture/layout { picture_height }
+import ./picture/layout { Point, picture_height }
 
 with test_tabs
 
@@ -10,7 +11,7 @@ test "a refusal takes the welcome's place, and stays for three seconds" {
   set_time_limit(120s)
   tab = come_back_to_an_empty_cart()
   expect notices(tab) == "Welcome back. It’s 3 pm."
-  click_gap(tab, :piazza, "G7", "G8")
+  click_gaps(tab, "G7 G8")
   refusal = "The cart is empty. Lift one of your boards first, or drag it here."
   expect notices(tab) == refusal
   wait(2s)
@@ -55,7 +56,7 @@ fn expect_a_harmless_notice(tab: BrowserTab, screen: Screen, words: Str) {
   stones = BoundingBox { ..picture, y: picture.y + sky, height: picture.height - sky }
   expect screen.shows(notice) and not notice.overlaps(stones)
   expect not tab.bounding_boxes(css("button, input")).any(control => control.overlaps(notice))
-  tab.point_at(css("canvas"), notice.x + 20.0 - picture.x, notice.y + 10.0 - picture.y)
+  move_to(tab, in_window(Point { x: notice.x + 20.0, y: notice.y + 10.0 }, over: css("canvas")))
 }
 
 test "on any screen, no notice hides a control or a stone, or takes a tap" {
@@ -63,7 +64,7 @@ test "on any screen, no notice hides a control or a stone, or takes a tap" {
   tab = open_page(touch_screen: Screen { width: 390, height: 800 })
   pour_at(tab, 5)
   tab.tap("Lock the tilt")
-  for (upper, lower) in [("E4", "E5"), ("G4", "G5")] { click_gap(tab, :piazza, upper, lower) }
+  click_gaps(tab, "E4 E5, G4 G5")
   for (width, height) in [
     (390, 800), (320, 568), (568, 320), (844, 390), (1280, 560), (1280, 800),
   ] {
@@ -80,7 +81,7 @@ test "on any screen, no notice hides a control or a stone, or takes a tap" {
 
     wait(5s)
     expect tab.count(css(".toast")) == 0
-    click_gap(tab, :piazza, "B2", "B3")
+    click_gaps(tab, "B2 B3")
     expect_a_harmless_notice(tab, screen, "No moves left this round.")
   }
 }

@@ -1,6 +1,7 @@
 import test_tabs { css, wait }
 import ./helpers {
-  begin, click_gap, fates, let_it_drop, lock_at, open_page, outlook, point, pour_at,
+  begin, click_gaps, fates, hold, let_it_drop, lock_at, move_to, open_page, outlook, pour_at,
+  sky_over,
 }
 
 with test_tabs
@@ -14,9 +15,8 @@ test "in the cone's turn, the outlook keeps up with a drag" {
   expect tab.attribute(css(".tables li:first-child"), "aria-label")
     == "Table 1 at C4, clean, would be spoiled at 7 pm"
 
-  point(tab, 480, 150)
-  tab.pointer_down()
-  point(tab, 160, 150)
+  hold(tab, sky_over("F"))
+  move_to(tab, sky_over("B"))
   expect outlook(tab) == [
     "Pouring at B leaves 4 tables clean at sunset.",
     "The sharpest tilt is F, which wins at 7 pm.",
@@ -43,7 +43,7 @@ test "once the tilt is locked, the outlook follows the sharpest through each mov
   at_first: List<Text> = ["Pouring at J wins at 5 pm.", "J is the sharpest tilt after this scoop."]
   expect outlook(tab) == at_first and fates(tab).starts_with("noon,")
   expect tab.count(css(".outlook button")) == 0
-  click_gap(tab, :piazza, "B2", "B3")
+  click_gaps(tab, "B2 B3")
   expect outlook(tab)[0] == "Pouring at E wins at 7 pm." and fates(tab).starts_with("6 pm,")
   tab.click("Take back")
   expect outlook(tab) == at_first and fates(tab).starts_with("noon,")

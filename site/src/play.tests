@@ -1,7 +1,7 @@
 import test_tabs { BrowserTab, css, wait }
 import ./helpers {
-  begin, cart, click_at, click_gap, forecast, has_board, hour_tab, ledger, let_it_drop, lock_at,
-  open_hours, open_page, outlook, point, pour_at, scoop, stars, visit_page,
+  begin, cart, click_gaps, drag, forecast, has_board, hour_tab, in_gap, ledger, let_it_drop,
+  lock_at, open_hours, open_page, outlook, pour_at, press_at, scoop, stars, visit_page,
 }
 import ./rules/grid { spot_name }
 import ./rules/helpers as rule_helpers { at }
@@ -13,7 +13,7 @@ with test_tabs
 test "a first visit opens as the sweeper, who can do nothing until the cone has tilted" {
   tab = visit_page()
   expect tab.is_visible("The cone is tilting…") and tab.is_disabled("Let it drop")
-  click_at(tab, 200, 539)
+  click_gaps(tab, "B4 C4")
   wait(3s)
   expect tab.is_visible("Sweeper, to your boards")
   expect cart(tab) == "2 moves left · 5 boards in the cart"
@@ -28,7 +28,7 @@ test "the page's sweeper answers a threat, and the cone's player can't touch the
   wait(3s)
   expect tab.is_visible("The sweeper is ready") and forecast(tab).contains("spoils no table")
   before = cart(tab)
-  click_at(tab, 760, 539)
+  click_gaps(tab, "I4 J4")
   expect cart(tab) == before and tab.count(css(".toast")) == 0
 }
 
@@ -103,17 +103,13 @@ test "an earlier hour has its round's moves, and playing from it forgets them" {
   set_time_limit(120s)
   tab = open_page()
   lock_at(tab, 1)
-  click_gap(tab, :piazza, "B2", "B3")
+  click_gaps(tab, "B2 B3")
   let_it_drop(tab)
   lock_at(tab, 4)
-  click_gap(tab, :piazza, "E4", "E5")
-  click_gap(tab, :piazza, "G4", "G5")
+  click_gaps(tab, "E4 E5, G4 G5")
   let_it_drop(tab)
   lock_at(tab, 9)
-  point(tab, 160, 446)
-  tab.pointer_down()
-  point(tab, 800, 446)
-  tab.pointer_up()
+  drag(tab, in_gap("B2", "B3"), in_gap("J2", "J3"))
   let_it_drop(tab)
   expect ledger(tab) == ["42", "40", "2"]
 
@@ -165,7 +161,7 @@ fn sweep_to_the_end(tab: BrowserTab) {
       mirror.move_board(move)
       for end in [move.from, move.to] {
         if end is some(gap) {
-          click_gap(tab, :piazza, spot_name(gap.first), spot_name(gap.second))
+          press_at(tab, in_gap(spot_name(gap.first), spot_name(gap.second)))
         }
       }
     }
@@ -184,8 +180,7 @@ test "going back costs the star, but looking doesn't, and a star that's won stay
   begin(tab, ["Sleepy", "The sweeper"])
   wait(3s)
   at_noon = (scoop(tab), outlook(tab), open_hours(tab))
-  click_gap(tab, :piazza, "B2", "B3")
-  click_gap(tab, :piazza, "J2", "J3")
+  click_gaps(tab, "B2 B3, J2 J3")
   let_it_drop(tab)
   tab.click(hour_tab("noon"))
   expect tab.has_text(css(".turn"), "A game that has gone back earns no star.")

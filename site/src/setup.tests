@@ -1,7 +1,8 @@
 import test_tabs { BrowserTab, becomes_true, css, role, wait }
 import ./helpers {
-  begin, cart, click_at, click_gap, color, fates, has_board, hour_tab, ledger, let_it_drop, lock_at,
-  notices, open_hours, open_page, outlook, pour_at, scoop, stars, visit_page,
+  begin, cart, click_gaps, color, fates, has_board, hold, hour_tab, in_gap, in_picture, ledger,
+  let_go, let_it_drop, lock_at, notices, open_hours, open_page, outlook, pour_at, press_at, scoop,
+  sky_over, stars, visit_page,
 }
 
 with test_tabs
@@ -24,11 +25,10 @@ fn choices(tab: BrowserTab) -> Text {
 fn play_to_two_pm() -> BrowserTab {
   tab = open_page()
   lock_at(tab, 1)
-  click_gap(tab, :piazza, "B2", "B3")
+  click_gaps(tab, "B2 B3")
   let_it_drop(tab)
   lock_at(tab, 4)
-  click_gap(tab, :piazza, "E4", "E5")
-  click_gap(tab, :piazza, "G4", "G5")
+  click_gaps(tab, "E4 E5, G4 G5")
   let_it_drop(tab)
   tab.type("Tilt", "9")
   tab
@@ -53,7 +53,7 @@ test "a game carries on after a reload, and its earlier hours can be played from
   ]
 
   // The cream on B1 is still strawberry.
-  expect color(tab, 180, 370) == "ff9dbb"
+  expect color(tab, in_picture(180, 370)) == "ff9dbb"
   tab.click("Lock the tilt")
   let_it_drop(tab)
   expect tab.has_text(css(".day h2"), "It’s 3 pm") and tab.texts(css(".spoiled")) == ["2"]
@@ -85,10 +85,10 @@ test "a reload gives no moves back, but Take back still does, and the page opens
   set_time_limit(120s)
   tab = open_page()
   lock_at(tab, 1)
-  click_gap(tab, :piazza, "B2", "B3")
+  click_gaps(tab, "B2 B3")
   let_it_drop(tab)
   lock_at(tab, 4)
-  click_gap(tab, :piazza, "E4", "E5")
+  click_gaps(tab, "E4 E5")
   tab.click(hour_tab("noon"))
   tab.reload()
   expect moment(tab) == "Piazza Vaniglia | 1 pm | Sweeper, to your boards"
@@ -303,7 +303,7 @@ test "Back and Forward carry on the game that was played last" {
   expect moment(tab) == "Piazza Vaniglia | 5 pm | Cone, pick your spot"
   expect tab.texts(css(".spoiled")) == ["3", "4"] and ledger(tab) == ["80", "68", "12"]
   expect tab.is_visible("Welcome back. It’s 5 pm.")
-  click_at(tab, 160, 200)
+  press_at(tab, sky_over("B"))
   tab.forward()
   expect moment(tab) == "Piazza Vaniglia | 5 pm | Cone, pick your spot" and tab.value("Tilt") == "1"
   tab.reload()
@@ -349,8 +349,8 @@ fn get_busy(tab: BrowserTab, doing: Doing) {
     :choosing => tab.click("New game")
     :reading => tab.click("How to play")
     :carrying => {
-      click_gap(tab, :piazza, "B4", "C4")
-      tab.pointer_down()
+      click_gaps(tab, "B4 C4")
+      hold(tab, in_gap("B4", "C4"))
     }
     :stepping => tab.press("down")
   }
@@ -372,7 +372,7 @@ test "whatever was under way, a page that Back brings back is like one that's op
   tab = open_page()
   get_busy(tab, doing)
   open_by_address(tab)
-  if doing == :carrying { tab.pointer_up() }
+  if doing == :carrying { let_go(tab) }
   if has_played_since {
     begin(tab, ["Mango Market", "A friend"])
     pour_at(tab, 4)
@@ -386,7 +386,7 @@ test "whatever was under way, a page that Back brings back is like one that's op
     expect_alike(tab, fresh)
   }
 
-  for page in [tab, fresh] { click_gap(page, :piazza, "F6", "F7") }
+  for page in [tab, fresh] { click_gaps(page, "F6 F7") }
   expect_alike(tab, fresh)
 }
 

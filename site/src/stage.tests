@@ -1,5 +1,7 @@
-import test_tabs { BrowserTab, css, wait }
-import ./helpers { begin, click_gap, hour_tab, let_it_drop, open_page, pour_at }
+import test_tabs { BrowserTab, wait }
+import ./helpers {
+  begin, color_now, hour_tab, in_gap, in_picture, let_it_drop, open_page, pour_at, press_at,
+}
 import ./picture/layout { Point }
 import ./picture/pen { Nobody, Onlooker }
 import ./rules/boards { Move }
@@ -108,7 +110,7 @@ test "the canvas gives each stone's depth and its preview, all through a game" {
     game.lock_tilt()
     if game.round < 2 {
       (upper, lower) = (spot_name(tilt), spot_name(tilt + 11))
-      click_gap(tab, plaza, upper, lower)
+      press_at(tab, in_gap(upper, lower, plaza))
       game.move_board(Move { to: gap(upper, lower) })
       expect_to_read(game)
     }
@@ -135,13 +137,11 @@ test "a new game wipes away a scoop that's still spreading" {
 }
 
 // The color of each stone, a little to the left of its number.
-fn colors(tab: BrowserTab, square: Square, spots: [Spot]) -> List<(Int, Int, Int)> {
+fn colors(tab: BrowserTab, square: Square, spots: [Spot]) -> List<Text> {
   wait(1s)
-  scale = tab.bounding_box(css("canvas")).width / 960.0
   spots.map(spot => {
     center = middle(square, spot)
-    found = tab.color_at(css("canvas"), (center.x - 24.0) * scale, center.y * scale)
-    (Int(found.r), Int(found.g), Int(found.b))
+    color_now(tab, in_picture(center.x - 24.0, center.y))
   })
 }
 

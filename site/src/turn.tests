@@ -1,19 +1,14 @@
 import json
-import test_tabs { BoundingBox, BrowserTab, css, wait }
-import ./helpers { Screen, begin, hour_tab, let_it_drop, open_page }
+import test_tabs { BoundingBox, css, wait }
+import ./helpers {
+  Screen, begin, hour_tab, in_window, let_it_drop, open_page, press_at, press_quickly, spot_in,
+}
 import ./kept_game { KeptGame }
+import ./picture/layout { Point }
 import ./rules/afternoon { Afternoon }
 import ./rules/rivals { moves_to_come }
 
 with test_tabs
-
-// Clicks the middle of a box, whatever is there now.
-fn click_in(tab: BrowserTab, box: BoundingBox) {
-  page = tab.bounding_box(css("main"))
-  tab.point_at(css("main"), box.x + box.width / 2.0 - page.x, box.y + box.height / 2.0 - page.y)
-  tab.pointer_down()
-  tab.pointer_up()
-}
 
 test "one click too many leaves a lost game alone, and one on Swap sides replaces it" {
   set_time_limit(120s)
@@ -21,13 +16,13 @@ test "one click too many leaves a lost game alone, and one on Swap sides replace
   tab.resize(each(1280, 390), 800)
   begin(tab, ["Pistachio Steps", "Sharp", "The sweeper"])
   wait(3s)
-  button = tab.bounding_box("Let it drop")
+  button = in_window(spot_in(tab, "Let it drop"))
   while tab.is_visible("Let it drop") {
-    click_in(tab, button)
+    press_at(tab, button)
     wait(6s)
   }
 
-  click_in(tab, button)
+  press_at(tab, button)
   expect tab.is_visible("Not this time") and tab.is_enabled(hour_tab("noon"))
   tab.click("Swap sides")
   expect tab.is_visible("Cone, pick your spot") and tab.has_text(css(".day h2"), "It’s noon")
@@ -86,7 +81,7 @@ test "however a game ends, no control comes to where Let it drop was" {
       }
 
       button = tab.bounding_box("Let it drop")
-      click_in(tab, button)
+      press_at(tab, in_window(spot_in(tab, "Let it drop")))
       wait(4s)
       expect tab.has_text(css(".turn h2"), heading)
       again = tab.bounding_box("Play again")
@@ -101,14 +96,10 @@ test "a double tap on Play again doesn't tilt the new game by the slider that co
   tab.store(:local, "great-cone-game", last_scoop(Setup { rival: :friend }, :sweeper))
   tab.reload()
   let_it_drop(tab)
-  (button, card) = (tab.bounding_box("Play again"), tab.bounding_box(css(".turn")))
+  button = tab.bounding_box("Play again")
   (x, y) = (button.x + 25.0, button.y + button.height)
-  for slip in [-4.0, 8.0] {
-    tab.finger_down(css(".turn"), x - card.x, y + slip - card.y)
-    tab.finger_up()
-    wait(120ms)
-  }
-
+  edge = in_window(Point { x, y }, over: css(".turn"))
+  press_quickly(tab, [edge.shifted(0, -4), edge.shifted(0, 8)], :finger)
   expect tab.bounding_box("Tilt").overlaps(BoundingBox { x, y: y + 8.0, width: 1, height: 1 })
   expect tab.value("Tilt") == "5"
 }
