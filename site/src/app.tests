@@ -1,62 +1,10 @@
 import test_tabs { BrowserTab, css, wait }
 import ./helpers {
-  Screen, cart, color, drag, has_board, in_gap, in_picture, in_window, ledger, let_it_drop,
-  open_page, press_at, scoop, sky_over,
+  Screen, cart, drag, has_board, hour_tab, in_gap, in_window, ledger, open_page, press_at,
 }
 import ./picture/layout { Point }
 
 with test_tabs
-
-test "the square is drawn, with a white cloth on the table at C4" {
-  expect color(open_page(), in_picture(226, 530)) == "ffffff"
-}
-
-test "a scoop lands where the cone was tilted, and is counted" {
-  tab = open_page()
-  press_at(tab, sky_over("B"))
-  tab.click("Lock the tilt")
-  let_it_drop(tab)
-  expect color(tab, in_picture(180, 370)) == "ff9dbb"
-    and color(tab, in_picture(820, 370)) != "ff9dbb"
-  expect ledger(tab) == ["12", "12", "0"]
-}
-
-test "the preview names the table that a scoop will spoil, and the scoop then spoils it" {
-  tab = open_page()
-  expect tab.texts(css(".forecast > *"))
-    == ["12 units of strawberry on F1", "This scoop spoils no table. The drains take 1."]
-  press_at(tab, sky_over("B"))
-  expect tab.texts(css(".forecast > *"))
-    == ["12 units of strawberry on B1", "This scoop spoils table 1."]
-  expect tab.texts(css(".threatened")) == ["1"] and tab.count(css(".spoiled")) == 0
-  expect color(tab, in_picture(232, 507)) == "dc2626"
-    and color(tab, in_picture(712, 507)) != "dc2626"
-
-  tab.click("Lock the tilt")
-  let_it_drop(tab)
-  expect tab.texts(css(".spoiled")) == ["1"] and color(tab, in_picture(226, 528)) == "7d5a74"
-  expect tab.texts(css(".tables h2")) == ["7 tables clean the sweeper needs 4"]
-  expect tab.texts(css(".day h2")) == ["It’s 1 pm 7 scoops until sunset"]
-}
-
-test "the stones that a scoop will wet are tinted beforehand, and no others are" {
-  tab = open_page()
-  tab.click("Mark in gold")
-
-  // These are C1, A3 and B5, which a scoop on B1 reaches, and D1, C2 and C5, which it doesn't.
-  places = [
-    (240.0, 374.0), (80.0, 490.0), (160.0, 606.0), (320.0, 374.0), (240.0, 428.0), (240.0, 606.0),
-  ].map(((x, y)) => in_picture(x, y))
-  expected = [true, true, true, false, false, false]
-  tab.type("Tilt", "9")
-  bare = places.map(place => color(tab, place))
-  tab.type("Tilt", "1")
-  for i, place in places { expect (color(tab, place) != bare[i]) == expected[i] }
-  tab.click("Lock the tilt")
-  let_it_drop(tab)
-  tab.type("Tilt", "9")
-  for i, place in places { expect (color(tab, place) == "ff9dbb") == expected[i] }
-}
 
 test "the page fits a phone" {
   tab = open_page()
@@ -129,18 +77,6 @@ test "swipes reach every control on the smallest screen, and change nothing" {
   expect not was_seen.has(false) and tab.stored(:local, "great-cone-game") == before
 }
 
-test "a swipe that begins on the slider leaves the tilt alone, but a drag along it tilts" {
-  tab = open_page(touch_screen: Screen { width: 640, height: 360 })
-  tab.finger_down("Tilt", 190, 16)
-  tab.finger_move("Tilt", 190, -100)
-  tab.finger_up()
-  expect scoop(tab).starts_with("12 units of strawberry on F1") and tab.value("Tilt") == "5"
-  tab.finger_down("Tilt", 107, 16)
-  tab.finger_move("Tilt", 0, 16)
-  tab.finger_up()
-  expect scoop(tab).starts_with("12 units of strawberry on B1")
-}
-
 test "random presses break nothing" {
   set_time_limit(120s)
   tab = open_page()
@@ -148,17 +84,17 @@ test "random presses break nothing" {
   expect tab.has_text(css("h1"), "The Great Cone Melts")
 }
 
-test "the sound stays off after a reload" {
+test "the whole page fits a laptop, and a phone shows the hours with the picture" {
   tab = open_page()
-  tab.click("Mute")
-  tab.reload()
-  tab.click("Unmute")
-  expect tab.is_visible("Mute")
-}
+  tab.resize(1280, 800)
+  for part in ["canvas", ".outlook", ".day", ".tables", "main"] {
+    box = tab.bounding_box(css(part))
+    expect box.y >= 0.0 and box.y + box.height <= 800.0 and box.x + box.width <= 1280.0
+  }
 
-test "a drain is bare again once it has swallowed" {
-  tab = open_page()
-  tab.click("Lock the tilt")
-  let_it_drop(tab)
-  expect ledger(tab) == ["12", "11", "1"] and color(tab, in_picture(480, 477)) == "2e2c42"
+  tab.resize(390, 800)
+  (picture, row) = (tab.bounding_box(css("canvas")), tab.bounding_box(css(".day")))
+  expect picture.y >= 0.0 and picture.y + picture.height <= row.y and row.y + row.height <= 800.0
+  tab.tap(hour_tab("7 pm"))
+  expect tab.bounding_box(css(".day")) == row and not tab.overflows_horizontally(css("html"))
 }

@@ -214,6 +214,21 @@ pub fn stars(tab: BrowserTab) -> Int {
   count
 }
 
+// The square, rival and side that New game offers.
+pub fn choices(tab: BrowserTab) -> Text {
+  tab.click("New game")
+  pressed = tab.texts(css(".choices [aria-pressed=true] b")).join(", ")
+  tab.click("Cancel")
+  pressed
+}
+
+// The square, the hour and whose turn it is.
+pub fn moment(tab: BrowserTab) -> Text {
+  picture = tab.attribute(css("canvas"), "aria-label") else panic("the picture has no label")
+  hour = tab.texts(css(".day .now")).join("")
+  "{picture.cut(',').0} | {hour} | {tab.texts(css(".turn h2")).join("")}"
+}
+
 pub fn hour_tab(hour: Str) -> Text { css(".day button", showing: hour) }
 
 // The hours that can be chosen.

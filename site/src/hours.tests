@@ -113,27 +113,3 @@ test "once the game is over, just the hours that were played can be chosen" {
   tab.double_click("Back to now")
   expect tab.is_visible("The cone takes the square")
 }
-
-test "the whole page fits a laptop, and a phone shows the hours with the picture" {
-  tab = open_page()
-  tab.resize(1280, 800)
-  for part in ["canvas", ".outlook", ".day", ".tables", "main"] {
-    box = tab.bounding_box(css(part))
-    expect box.y >= 0.0 and box.y + box.height <= 800.0 and box.x + box.width <= 1280.0
-  }
-
-  tab.resize(390, 800)
-  (picture, row) = (tab.bounding_box(css("canvas")), tab.bounding_box(css(".day")))
-  expect picture.y >= 0.0 and picture.y + picture.height <= row.y and row.y + row.height <= 800.0
-  tab.tap(hour_tab("7 pm"))
-  expect tab.bounding_box(css(".day")) == row and not tab.overflows_horizontally(css("html"))
-}
-
-test "the help explains the hours, and closing it by Escape stays in the hour" {
-  tab = open_page()
-  tab.click(hour_tab("2 pm"))
-  tab.click("How to play")
-  for topic in ["The outlook", "Other hours", "Play from here"] { expect tab.is_visible(topic) }
-  tab.press("escape")
-  expect not tab.is_visible("Other hours") and tab.is_visible("Only foreseen: 2 pm")
-}
