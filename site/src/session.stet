@@ -35,8 +35,9 @@ task reopen_when_brought_back {
   })
 }
 
-// Does what a reload would. So besides the game, it ends what the person was doing, which Start has
-// no need to: they're still here, have just pressed a button, and keep their place on the square.
+// Does what a reload would, so it also ends what the person was in the middle of as they left.
+// Start only replaces the game, since the person hasn't been away: its dialog closes itself, their
+// hand is on its button, and the keyboard's stone is still where they put it.
 fn reopen() {
   dialogs.close()
   hand.cancel()

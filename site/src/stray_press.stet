@@ -3,14 +3,15 @@
 import widgets/dialog
 import ./rules/game { Tilt }
 
-// 1. A double click on Lock the tilt ends the next turn too. The same button ends both turns, so
-// Stet takes the two clicks for two presses of one control.
+// Accident 1: a double click on Lock the tilt ends the next turn too. The same button ends both
+// turns, so Stet lets both clicks through.
 
 pub fn is_repeat_click(event: PointerEvent) -> Bool { event.click_count >= 2 }
 
-// 2. The first half of a double click or tap closes a dialog or starts a new game, and the second
-// falls on what lay behind. Stet drops that for a button, but not for the picture or the slider.
-// Dialog and VanishingRow note the first half, and the picture and Slider ignore the second.
+// Accident 2: the first half of a double click or tap closes a dialog or starts a new game, and the
+// second falls on what lay behind. Stet drops that for a button, but not for the picture or the
+// slider. So Dialog and VanishingRow note the first half, and hand.stet and Slider ignore the
+// second.
 
 const longest_pause = 500ms
 
@@ -44,9 +45,8 @@ pub view VanishingRow(children: view(), ...div) {
   <div on.pointerup={note_first_half(event)} ...>children()</div>
 }
 
-// 3. A swipe that's meant to scroll begins on the slider, which moves as soon as a finger lands.
-//    The
-// browser cancels the pointer once it starts to scroll, and the tilt is then put back.
+// Accident 3: a swipe that's meant to scroll begins on the slider, which moves as soon as a finger
+// lands. The browser cancels the pointer once it starts to scroll, and the tilt is then put back.
 
 pub view Slider(tilt: Tilt, on.tilt: Tilt, ...input) {
   var tilt_at_press: Tilt = tilt
@@ -74,8 +74,8 @@ pub view Slider(tilt: Tilt, on.tilt: Tilt, ...input) {
   />
 }
 
-// 4. One click too many on Let it drop, however late, lands on Play again and wipes the finished
-// game. So Play again stays above that spot, which takes three things:
+// Accident 4: one click too many on Let it drop, however late, lands on Play again and wipes the
+// finished game. So Play again stays above that spot, which takes three things:
 // - Ending, in turn.stet, is shorter than the card that it replaces.
 // - This column keeps the height that it had at the last press. It has less to show once the game
 //   is over, and if it shrank, a scrolled page would slide back.
